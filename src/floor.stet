@@ -1,0 +1,157 @@
+// Where each body is, as far as the scans say, and which slots the line has passed.
+import ./plan { Slot }
+
+// A holding lane, from 0.
+pub type Lane = Size
+
+pub type Checkpoint = paint | repair | out | lane(Lane) | line
+
+// `conveyor` runs from the paint shop to the lanes, and holds the time that the body left paint.
+pub type Place = unpainted | repair | out | conveyor(Moment) | lane(Lane) | built
+
+pub type Decision = skip | cancel
+
+pub data Status {
+  place: Place = :unpainted,
+  is_acknowledged: Bool = false,
+  is_canceled: Bool = false,
+}
+
+pub type Floor {
+  pub readonly cars: List<Status>,
+  // The bodies in each lane and on the conveyor, front first.
+  pub readonly lanes: List<List<Slot>>,
+  pub readonly conveyor: List<Slot> = [],
+  // The order in which bodies left the paint shop, including those that have since been built.
+  pub readonly painted: List<Slot> = [],
+  // The line has passed every slot before this one.
+  pub readonly line_at: Slot = 0,
+  pub readonly last_build: Moment? = none,
+}
+  claim @line_at <= @cars.size
+
+  // No car is passed over without being listed.
+  claim every slot in 0..@cars.size {
+    if @cars[slot].place is :built { slot < @line_at }
+  }
+
+  // Only building or canceling a car takes it off the list.
+  claim every method { keeps_skipped(old self, self) }
+
+spec fn keeps_skipped(before: Floor, after: Floor) -> Bool {
+  after.cars.size == before.cars.size and every slot in 0..before.cars.size {
+    if before.is_skipped(slot) {
+      after.is_skipped(slot) or after.cars[slot].place is :built or after.cars[slot].is_canceled
+    }
+  }
+}
+
+pub fn Floor.new(car_count: Size, lane_count: Size) -> Floor {
+  Floor { cars: List.filled(car_count, Status {}), lanes: List.filled(lane_count, List<Slot>()) }
+}
+
+// Whether the car still has to be built.
+pub fn Floor.is_owed(self, slot: Slot) -> Bool {
+  require slot < @cars.size
+
+  @cars[slot].place is not :built and not @cars[slot].is_canceled
+}
+
+pub fn Floor.is_skipped(self, slot: Slot) -> Bool {
+  require slot < @cars.size
+
+  @is_owed(slot) and (slot < @line_at or @cars[slot].is_acknowledged)
+}
+
+// Whether the line still expects this car in its own slot.
+pub fn Floor.is_open(self, slot: Slot) -> Bool {
+  require slot < @cars.size
+
+  @is_owed(slot) and not @is_skipped(slot)
+}
+
+pub fn Floor.skipped(self) -> List<Slot> {
+  claim every slot in 0..@cars.size { result.has(slot) == @is_skipped(slot) }
+
+  // A car that a later one was built ahead of is on the list, unless it's built or canceled.
+  claim every slot in 0..@cars.size {
+    every later in slot..@cars.size {
+      if @cars[later].place is :built {
+        result.has(slot) or @cars[slot].place is :built or @cars[slot].is_canceled
+      }
+    }
+  }
+
+  var slots = List<Slot>()
+  for slot in 0..@cars.size {
+    if @is_skipped(slot) { slots.push(slot) }
+  }
+
+  slots
+}
+
+pub table Refusal | message: Str {
+  already_built   | "that car is already built"
+  no_such_lane    | "there's no such lane"
+}
+
+// Moves a body to where it was scanned. Scanners miss bodies, so it can come from anywhere, and a
+// lane can end up with more than it holds.
+pub fn Floor.scan(edit self, slot: Slot, checkpoint: Checkpoint, time: Moment) {
+  require slot < @cars.size
+
+  claim if fails { identical(self, old self) }
+  claim every other in 0..@cars.size { other == slot or @cars[other] == (old @cars)[other] }
+  claim @cars[slot].is_canceled == (old @cars)[slot].is_canceled
+  claim (@cars[slot].place is :built) == ((old @cars)[slot].place is :built or checkpoint is :line)
+
+  if @cars[slot].place is :built { fail Refusal.already_built }
+  if checkpoint is :lane(lane) and lane >= @lanes.size { fail Refusal.no_such_lane }
+
+  place = @cars[slot].place
+  if place is :conveyor(_) { remove_body(edit @conveyor, slot) }
+  if place is :lane(lane) { remove_body(edit @lanes[lane], slot) }
+
+  // A body that goes back to be repaired or painted gives up its position in the painted order.
+  if place is not :unpainted and checkpoint is :paint | :repair | :out {
+    remove_body(edit @painted, slot)
+  }
+
+  match checkpoint {
+    :paint => {
+      @cars[slot].place = :conveyor(time)
+      @conveyor.push(slot)
+      @painted.push(slot)
+    }
+    :repair => @cars[slot].place = :repair
+    :out => @cars[slot].place = :out
+    :lane(lane) => {
+      @cars[slot].place = :lane(lane)
+      @lanes[lane].push(slot)
+    }
+    :line => {
+      @cars[slot].place = :built
+      @line_at = max(@line_at, slot + 1)
+      @last_build = time
+    }
+  }
+}
+
+fn remove_body(edit bodies: List<Slot>, slot: Slot) {
+  if bodies.find(slot) is some(at) { _ = bodies.remove(at) }
+}
+
+// The result doesn't depend on how decisions fall among the scans, so each can have its own file.
+pub fn Floor.decide(edit self, slot: Slot, decision: Decision) {
+  require slot < @cars.size
+
+  claim every other in 0..@cars.size { other == slot or @cars[other] == (old @cars)[other] }
+  claim @cars[slot].place == (old @cars)[slot].place
+  claim @cars[slot].is_canceled == ((old @cars)[slot].is_canceled or decision is :cancel)
+  claim if decision is :skip and @is_owed(slot) { @is_skipped(slot) }
+
+  match decision {
+    :skip => @cars[slot].is_acknowledged = true
+    :cancel => @cars[slot].is_canceled = true
+  }
+}

@@ -1,0 +1,40 @@
+// Floors for tests. Cars and lanes are counted from 0 here, as they are in the code.
+import ./floor { Checkpoint, Decision, Floor }
+import ./plan { Slot }
+
+pub const start = Moment.from_seconds(1_800_000_000)
+
+// There are few cars and lanes, so that generated steps often meet.
+pub const few_cars = 8
+pub const few_lanes = 3
+pub type SomeCar = Int where 0 <= it < few_cars
+pub type SomeLane = Int where 0 <= it < few_lanes
+
+pub type Step =
+  | paint(SomeCar)
+  | repair(SomeCar)
+  | out(SomeCar)
+  | enter(SomeCar, SomeLane)
+  | build(SomeCar)
+  | decide(SomeCar, Decision)
+
+pub fn take_step(edit floor: Floor, step: Step) {
+  match step {
+    :paint(car) => scan_unless_built(edit floor, car, :paint)
+    :repair(car) => scan_unless_built(edit floor, car, :repair)
+    :out(car) => scan_unless_built(edit floor, car, :out)
+    :enter(car, lane) => scan_unless_built(edit floor, car, :lane(lane))
+    :build(car) => scan_unless_built(edit floor, car, :line)
+    :decide(car, decision) => floor.decide(car, decision)
+  }
+}
+
+fn scan_unless_built(edit floor: Floor, car: Slot, checkpoint: Checkpoint) {
+  floor.scan(car, checkpoint, start) catch :already_built {}
+}
+
+pub fn floor_after(steps: [Step]) -> Floor {
+  var floor = Floor.new(few_cars, few_lanes)
+  for step in steps { take_step(edit floor, step) }
+  floor
+}
