@@ -1,6 +1,6 @@
-// Floors for tests. Cars and lanes are counted from 0 here, as they are in the code.
+// Plans and floors for tests. Cars and lanes are counted from 0 here, as they are in the code.
 import ./floor { Checkpoint, Decision, Floor }
-import ./plan { Slot }
+import ./plan { Plan, Slot }
 
 pub const start = Moment.from_seconds(1_800_000_000)
 
@@ -37,4 +37,11 @@ pub fn floor_after(steps: [Step]) -> Floor {
   var floor = Floor.new(few_cars, few_lanes)
   for step in steps { take_step(edit floor, step) }
   floor
+}
+
+// The car in the first slot is K1, and its parts are S1 and D1.
+pub fn numbered_plan(car_count: Size) -> Plan {
+  var text = "car,seats,dashboard\n"
+  for number in 1..=car_count { text.add("K{number},S{number},D{number}\n") }
+  Plan.parse(text) catch _ { panic("the plan is valid") }
 }

@@ -6,22 +6,36 @@ import io
 import screen_io { ScreenIo }
 import terminal
 import extra/term_ui as ui
-import ./app { App }
-import ./plan { Plan }
-import ./view
+import ./app { App, Count, Plant }
+import ./folder
+import ./view { Screen }
 
 // Compares the scans in FOLDER with its plan, and says which holding lane to release.
-data Options { folder: cli.File }
+data Options {
+  folder: cli.File,
+  lanes: Count = 4,  // how many holding lanes there are
+  depth: Count = 6,  // how many bodies a lane holds
+}
 
 Options is cli.Cli { folder as "FOLDER" }
 
 // How long the program has to finish after a signal such as SIGTERM.
 const time_to_stop = 5s
+const read_interval = 500ms
+
+fn follow_logs(path: Path, edit app: App, edit screen: Screen) {
+  screen.read_failure = none
+  folder.read_logs(path, edit app) catch e { screen.read_failure = "{e}" }
+}
 
 // Takes over the terminal, runs the view until it ends, and then puts the terminal back.
-fn run_on_screen(app: App) -> ui.Ending {
-  (ending, received) = terminal.full_screen(time_to_stop, screen => with ScreenIo = screen.io() {
-    ui.run_without_undo(view: (edit provider) => with ui.View = edit provider { view.show(app) })
+fn run_on_screen(path: Path, edit app: App) -> ui.Ending {
+  var screen = Screen {}
+  (ending, received) = terminal.full_screen(time_to_stop, tty => with ScreenIo = tty.io() {
+    ui.run_without_undo(view: (edit provider) => with ui.View = edit provider {
+      if ui.every("logs", read_interval) { follow_logs(path, edit app, edit screen) }
+      view.show(app, screen, Clock.now())
+    })
   })
 
   // If a signal stopped the program, it exits by that signal once main has returned.
@@ -31,11 +45,12 @@ fn run_on_screen(app: App) -> ui.Ending {
 
 fn main() -> u8 {
   options = cli.read<Options>("carwatch") catch e { return cli.report(e) }
-  plan = Plan.parse(io.read_text("{options.folder.path()}/plan.csv")) catch e {
-    return io.report(1, "carwatch: can't use plan.csv: {e}")
-  }
+  path = options.folder.path()
+  plan = folder.read_plan(path) catch e { return io.report(1, "carwatch: can't use plan.csv: {e}") }
+  var app = App.new(plan, Plant { lanes: options.lanes, depth: options.depth })
+  folder.read_logs(path, edit app) catch e { return io.report(1, "carwatch: can't read {e}") }
 
-  ending = run_on_screen(App { plan }) catch e {
+  ending = run_on_screen(path, edit app) catch e {
     return io.report(1, "carwatch: can't use the terminal: {e}")
   }
 

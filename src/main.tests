@@ -47,3 +47,14 @@ test "it says why it can't start" with scenarios {
     expect repeated.stderr == "carwatch: can't use plan.csv: slots 2 and 5 have the same car\n"
   })
 }
+
+test "scans are followed as they're written" with scenarios {
+  with_plan(() => {
+    monitor = start_monitor()
+    expect shows(monitor, "No scans yet")
+    write_file("shift/scans.log", "2027-01-07T06:00:00Z K1 line\n2027-01-07T06:01:00Z K2 li")
+    expect shows(monitor, "Built 1 of 4")
+    write_file("shift/scans.log", "2027-01-07T06:00:00Z K1 line\n2027-01-07T06:01:00Z K2 line\n")
+    expect shows(monitor, "Built 2 of 4")
+  })
+}

@@ -31,7 +31,9 @@ fn main() {
   :started(child) = exec.start("{program} shift", options) else panic("it didn't start")
   terminal = Exec.stream(child, :input) else panic("it has no terminal")
   var screen = tui.Pane.new(80, 24, 0)
-  wait_for(terminal, edit screen, "2 planned")
+  wait_for(terminal, edit screen, "Built 0 of 2")
+  io.append_lines("shift/scans.log", "2027-01-07T06:00:00Z K2 line\n")
+  wait_for(terminal, edit screen, "Built 1 of 2")
   terminal.add("q".bytes)
 
   // Read to the end, since it can't end while the terminal's buffer is full.

@@ -1,0 +1,59 @@
+// A Session runs the view with no terminal.
+import time
+import ./app { Plant }
+import ./helpers { numbered_plan, start }
+
+// A monitor of twelve cars and two lanes of three.
+type Desk {
+  app: App = App.new(numbered_plan(12), Plant { lanes: 2, depth: 3 }),
+  screen: Screen = Screen {},
+  session: ui.Session = ui.Session.new((80, 24)),
+  scans: Text = "",
+  now: Moment = start,
+}
+
+// Takes scans such as "K1 paint, K1 lane 2".
+fn Desk.scan(edit self, scans: Str) {
+  for scan in scans.split(',') { @scans.add("{time.format(@now)} {scan}\n") }
+  @app.read_scans(@scans)
+}
+
+// Returns the screen, with each run of spaces as one.
+fn Desk.text(edit self) -> Text {
+  frame =
+    @session.render((edit provider) => with ui.View = edit provider { show(@app, @screen, @now) })
+
+  frame.text().lines().map(line => line.words().list().join(" ")).join("\n")
+}
+
+fn desk_after(scans: Str) -> Desk {
+  var desk = Desk {}
+  desk.scan(scans)
+  desk
+}
+
+test "the lanes are drawn front first, with their free places" {
+  var desk = desk_after("K2 line, K4 lane 1, K1 lane 1, K5 paint, K3 paint")
+  desk.now += 75s
+  text = desk.text()
+  expect text.contains("Built 1 of 12") and text.contains("Last scan 1:15 ago")
+  expect text.contains("Lane 1 │ 4 1* · │ 2/3") and text.contains("Lane 2 │ · · · │ 0/3")
+  expect text.contains("Arriving 5 3")
+}
+
+test "a lane with too many bodies shows them all" {
+  var desk = desk_after("K1 lane 1, K2 lane 1, K3 lane 1, K4 lane 1")
+  expect desk.text().contains("1 2 3 4 │ 4/3 overfull")
+}
+
+test "nothing is forgotten when the scans are cut short" {
+  var desk = desk_after("K2 line")
+  desk.app.read_scans("")
+  expect desk.text().contains("scans.log was rewritten") and desk.app.floor.skipped() == [0]
+}
+
+test "a bad scan is set aside, and the rest are read" {
+  desk = desk_after("K1 line, K1 paint, K99 paint, K2 lane 3, K2 lane 2")
+  expect desk.app.bad_entries.map(entry => entry.line.number) == [2, 3, 4]
+  expect desk.app.floor.lanes == [[], [1]]
+}

@@ -1,0 +1,10 @@
+// How things are put to people.
+
+// Minutes and seconds, as in 12:05.
+pub fn minutes(span: Duration) -> Text {
+  require span >= 0s
+
+  "{span.seconds() / 60}:{(span.seconds() % 60).zero_pad(2)}"
+}
+
+expect minutes(0s) == "0:00" and minutes(65900ms) == "1:05" and minutes(2h) == "120:00"
