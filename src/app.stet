@@ -1,6 +1,7 @@
 // What the monitor knows. There are no ports here, so the caller passes in each file's contents.
 import ./floor { Floor, Refusal }
 import ./logs { BadLine, Follower }
+import ./order { Misplaced }
 import ./plan { Plan }
 
 pub type Count = Int where 1 <= it <= 1000
@@ -14,6 +15,7 @@ pub type App {
   pub readonly plan: Plan,
   pub readonly plant: Plant,
   pub readonly floor: Floor,
+  pub readonly misplaced: List<Misplaced> = [],
   pub readonly bad_entries: List<BadEntry> = [],
   pub readonly last_scan: Moment? = none,
   scans: Follower = Follower.new(),
@@ -25,7 +27,8 @@ pub fn App.new(take plan: Plan, plant: Plant) -> App {
 }
 
 pub fn App.read_scans(edit self, contents: [u8]) {
-  for line in @scans.new_lines(contents) {
+  lines = @scans.new_lines(contents)
+  for line in lines {
     @apply_scan(line.text) catch e {
       reason = match e {
         BadLine(problem) => problem.message
@@ -35,6 +38,8 @@ pub fn App.read_scans(edit self, contents: [u8]) {
       @bad_entries.push(BadEntry { file: "scans.log", line, reason })
     }
   }
+
+  if not lines.is_empty() { @misplaced = order.misplaced(@floor.painted) }
 }
 
 fn App.apply_scan(edit self, line: Str) {

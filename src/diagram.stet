@@ -1,5 +1,5 @@
-// The picture of the holding lanes. A body is drawn as the number of its slot, and the line is to
-// the left.
+// The pictures of the holding lanes and the painted order. A body is drawn as the number of its
+// slot, and moves to the left.
 import extra/term_ui as ui
 import extra/tui { Run, Style }
 import ./app { App }
@@ -12,9 +12,14 @@ const label_width = 11
 pub fn lanes(app: App, max_rows: Size) {
   ui.panel("Holding lanes, front at left (* skipped, x canceled)", height: :fit, () => {
     rows = min(app.floor.lanes.size, max_rows)
-    ui.scroll_list("lanes", app.floor.lanes.size, height: :fixed(rows), lane => {
-      ui.styled_text(lane_row(app, lane), wraps: false)
-    })
+    scrolls = rows < app.floor.lanes.size
+    ui.scroll_list(
+      "lanes",
+      app.floor.lanes.size,
+      takes_focus: scrolls,
+      height: :fixed(rows),
+      lane => { ui.styled_text(lane_row(app, lane), wraps: false) },
+    )
 
     ui.styled_text(conveyor_row(app), wraps: false)
   })
@@ -62,4 +67,24 @@ fn body(app: App, slot: Slot) -> List<Run> {
 
   number = "{slot_number(slot)}".pad_start(number_width(app) + 1)
   [Run { text: " " }, Run { text: "{number}{mark}", style: Style { color, reverse: true } }]
+}
+
+// Shows as many of the latest painted cars as there's room for.
+pub fn painted_order(app: App, columns: Size) {
+  ui.panel("Painted order, newest at right (< late, > early)", height: :fit, () => {
+    room = max(columns - 4, 0) / (number_width(app) + 2)
+    var runs: List<Run> = [Run { text: " " }]
+    for slot in app.floor.painted.last_items(room) {
+      number = "{slot_number(slot)}"
+      (text, style) = match app.misplaced.last_where(car => car.slot == slot)?.timing {
+        some(:late) => ("<{number}", Style { color: :red, bold: true })
+        some(:early) => ("{number}>", Style { color: :yellow, bold: true })
+        none => (number, Style {})
+      }
+
+      runs.push(Run { text: "{text} ", style })
+    }
+
+    ui.styled_text(runs, wraps: false)
+  })
 }

@@ -34,7 +34,7 @@ fn run_on_screen(path: Path, edit app: App) -> ui.Ending {
   (ending, received) = terminal.full_screen(time_to_stop, tty => with ScreenIo = tty.io() {
     ui.run_without_undo(view: (edit provider) => with ui.View = edit provider {
       if ui.every("logs", read_interval) { follow_logs(path, edit app, edit screen) }
-      view.show(app, screen, Clock.now())
+      view.show(app, edit screen, Clock.now())
     })
   })
 

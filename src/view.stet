@@ -3,22 +3,26 @@ import extra/term_ui as ui
 import extra/tui { Style }
 import ./app { App }
 import ./diagram
+import ./lists
 import ./words
 
 const alarm = Style { color: :red, bold: true }
 
 // The state of the interface.
 pub data Screen {
+  tab: Size = 0,
+  misplaced_row: Size = 0,
   // Why the logs couldn't be read at the last try.
   read_failure: Text? = none,
 }
 
 // This runs again after every key or timer, so change the state only inside a handler.
-pub fn show(app: App, screen: Screen, now: Moment) {
-  ui.with_size((_, rows) => {
+pub fn show(app: App, edit screen: Screen, now: Moment) {
+  ui.with_size((columns, rows) => {
     header(app, now)
     diagram.lanes(app, max(rows / 4, 1))
-    ui.spacer()
+    diagram.painted_order(app, columns)
+    tabbed_lists(app, edit screen)
     warnings(app, screen)
     ui.key_help()
   })
@@ -42,6 +46,16 @@ fn scan_age(app: App, now: Moment) -> Text {
     "Last scan {words.minutes(last - now)} ahead"
   } else {
     "Last scan {words.minutes(now - last)} ago"
+  }
+}
+
+fn tabbed_lists(app: App, edit screen: Screen) {
+  misplaced = "Misplaced: {app.misplaced.size} of {app.floor.painted.size}"
+  ignored = "Ignored lines: {app.bad_entries.size}"
+  ui.tabs("tabs", [misplaced, ignored], edit screen.tab, takes_focus: false)
+  match screen.tab {
+    0 => lists.misplaced(app, edit screen.misplaced_row)
+    else => lists.bad_entries(app)
   }
 }
 

@@ -3,6 +3,9 @@ import time
 import ./app { Plant }
 import ./helpers { numbered_plan, start }
 
+const left = "\x1b[D"
+const right = "\x1b[C"
+
 // A monitor of twelve cars and two lanes of three.
 type Desk {
   app: App = App.new(numbered_plan(12), Plant { lanes: 2, depth: 3 }),
@@ -20,10 +23,18 @@ fn Desk.scan(edit self, scans: Str) {
 
 // Returns the screen, with each run of spaces as one.
 fn Desk.text(edit self) -> Text {
-  frame =
-    @session.render((edit provider) => with ui.View = edit provider { show(@app, @screen, @now) })
+  frame = @session.render((edit provider) => with ui.View = edit provider {
+    show(@app, edit @screen, @now)
+  })
 
   frame.text().lines().map(line => line.words().list().join(" ")).join("\n")
+}
+
+// Returns the screen after the keys.
+fn Desk.press(edit self, keys: Str) -> Text {
+  _ = @text()
+  @session.send_keys(keys)
+  @text()
 }
 
 fn desk_after(scans: Str) -> Desk {
@@ -56,4 +67,18 @@ test "a bad scan is set aside, and the rest are read" {
   desk = desk_after("K1 line, K1 paint, K99 paint, K2 lane 3, K2 lane 2")
   expect desk.app.bad_entries.map(entry => entry.line.number) == [2, 3, 4]
   expect desk.app.floor.lanes == [[], [1]]
+}
+
+test "the lines that were ignored are listed, with the reason" {
+  var desk = desk_after("K1 paint, K99 paint")
+  expect desk.text().contains("Ignored lines: 1")
+  expect desk.press(right).contains("scans.log line 2: that car isn't in the plan")
+  expect not desk.press(left).contains("scans.log line 2")
+}
+
+test "only the late car is marked as misplaced" {
+  var desk = desk_after("K1 paint, K2 repair, K3 paint, K4 paint, K5 paint, K2 paint, K6 paint")
+  text = desk.text()
+  expect text.contains("1 3 4 5 <2 6") and text.contains("Misplaced: 1 of 6")
+  expect text.contains("2 K2 arriving late")
 }

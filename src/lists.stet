@@ -1,0 +1,41 @@
+// The lists in the lower half of the screen.
+import extra/term_ui as ui
+import extra/tui { Style }
+import ./app { App }
+import ./plan { slot_number }
+import ./words
+
+const slot_column = ui.TableColumn { title: "Slot", width: :fixed(6), align: :right }
+const car_column = ui.TableColumn { title: "Car", width: :percent(22) }
+const body_column = ui.TableColumn { title: "Body", width: :fixed(11) }
+
+fn empty_list(message: Str) {
+  ui.label(" {message}", style: Style { dim: true })
+  ui.spacer()
+}
+
+// The latest painted comes first.
+pub fn misplaced(app: App, edit selected: Size) {
+  if app.misplaced.is_empty() { return empty_list("The painted cars are in planned order.") }
+
+  columns = [slot_column, car_column, body_column, ui.TableColumn { title: "Painted" }]
+  selected = ui.table_list("misplaced", columns, app.misplaced.size, selected, (row, column) => {
+    car = app.misplaced[app.misplaced.size - 1 - row]
+    match column {
+      0 => ui.label("{slot_number(car.slot)}", align: :right)
+      1 => ui.label(app.plan.cars[car.slot].id)
+      2 => ui.label(words.place(app.floor.cars[car.slot].place))
+      else => ui.label(car.timing.name)
+    }
+  })
+}
+
+pub fn bad_entries(app: App) {
+  if app.bad_entries.is_empty() { return empty_list("Every line of the logs was understood.") }
+
+  ui.scroll_list("ignored", app.bad_entries.size, follows_end: true, row => {
+    entry = app.bad_entries[row]
+    ui.label(" {entry.file} line {entry.line.number}: {entry.reason}")
+    ui.label("   {entry.line.text}", style: Style { dim: true })
+  })
+}
