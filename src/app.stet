@@ -3,10 +3,7 @@ import ./floor { Floor, Refusal }
 import ./logs { BadLine, Follower }
 import ./order { Misplaced }
 import ./plan { Plan }
-
-pub type Count = Int where 1 <= it <= 1000
-
-pub data Plant { lanes: Count, depth: Count }
+import ./plant { Plant }
 
 // A line of a log that was ignored.
 pub data BadEntry { file: Text, line: logs.Line, reason: Text }

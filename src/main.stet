@@ -6,18 +6,25 @@ import io
 import screen_io { ScreenIo }
 import terminal
 import extra/term_ui as ui
-import ./app { App, Count, Plant }
+import ./app { App }
 import ./folder
+import ./plant { Count, Plant, Takt, Travel }
 import ./view { Screen }
 
 // Compares the scans in FOLDER with its plan, and says which holding lane to release.
 data Options {
   folder: cli.File,
-  lanes: Count = 4,  // how many holding lanes there are
-  depth: Count = 6,  // how many bodies a lane holds
+  lanes: Count = 4,     // how many holding lanes there are
+  depth: Count = 6,     // how many bodies a lane holds
+  takt: Takt = 60s,     // the time from one car to the next
+  travel: Travel = 3m,  // the least time from paint to the line
 }
 
 Options is cli.Cli { folder as "FOLDER" }
+
+fn Options.plant(self) -> Plant {
+  Plant { lanes: @lanes, depth: @depth, takt: @takt, travel: @travel }
+}
 
 // How long the program has to finish after a signal such as SIGTERM.
 const time_to_stop = 5s
@@ -47,7 +54,7 @@ fn main() -> u8 {
   options = cli.read<Options>("carwatch") catch e { return cli.report(e) }
   path = options.folder.path()
   plan = folder.read_plan(path) catch e { return io.report(1, "carwatch: can't use plan.csv: {e}") }
-  var app = App.new(plan, Plant { lanes: options.lanes, depth: options.depth })
+  var app = App.new(plan, options.plant())
   folder.read_logs(path, edit app) catch e { return io.report(1, "carwatch: can't read {e}") }
 
   ending = run_on_screen(path, edit app) catch e {

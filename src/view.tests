@@ -1,14 +1,14 @@
 // A Session runs the view with no terminal.
 import time
-import ./app { Plant }
 import ./helpers { numbered_plan, start }
+import ./plant { Plant }
 
 const left = "\x1b[D"
 const right = "\x1b[C"
 
 // A monitor of twelve cars and two lanes of three.
 type Desk {
-  app: App = App.new(numbered_plan(12), Plant { lanes: 2, depth: 3 }),
+  app: App = App.new(numbered_plan(12), Plant { lanes: 2, depth: 3, takt: 60s, travel: 90s }),
   screen: Screen = Screen {},
   session: ui.Session = ui.Session.new((80, 24)),
   scans: Text = "",
