@@ -1,12 +1,16 @@
 // What the monitor knows. There are no ports here, so the caller passes in each file's contents.
 import ./floor { Floor, Refusal }
+import ./gaps { Gap }
 import ./logs { BadLine, Follower }
 import ./order { Misplaced }
-import ./plan { Plan }
+import ./plan { Plan, Slot }
 import ./plant { Plant }
 
 // A line of a log that was ignored.
 pub data BadEntry { file: Text, line: logs.Line, reason: Text }
+
+// A row of the watch list. It has no gap if the slot has been skipped.
+pub data Watched { slot: Slot, gap: Gap? = none }
 
 pub type App {
   pub readonly plan: Plan,
@@ -16,6 +20,10 @@ pub type App {
   pub readonly bad_entries: List<BadEntry> = [],
   pub readonly last_scan: Moment? = none,
   scans: Follower = Follower.new(),
+
+  // These are as of the last `refresh`.
+  pub readonly now: Moment = Moment.epoch(),
+  pub readonly watch_list: List<Watched> = [],
 }
 
 pub fn App.new(take plan: Plan, plant: Plant) -> App {
@@ -46,3 +54,25 @@ fn App.apply_scan(edit self, line: Str) {
 }
 
 pub fn App.were_scans_rewritten(self) -> Bool { @scans.was_rewritten() }
+
+// Works out what depends on the time. Call it after reading the logs, too.
+pub fn App.refresh(edit self, now: Moment) {
+  claim every slot in 0..@floor.cars.size {
+    if @floor.is_skipped(slot) { @watch_list.has(Watched { slot }) }
+  }
+
+  @now = now
+  @watch_list = watch_list(@floor, gaps.find(@floor, @plant, now))
+}
+
+// What needs a planner comes first, so that old skips don't push it off the screen.
+fn watch_list(floor: Floor, open_gaps: [Gap]) -> List<Watched> {
+  claim every slot in 0..floor.cars.size {
+    if floor.is_skipped(slot) { result.has(Watched { slot }) }
+  }
+
+  skipped = floor.skipped().map(slot => Watched { slot })
+  skipped.filter(row => not floor.cars[row.slot].is_acknowledged)
+    + open_gaps.map(gap => Watched { slot: gap.slot, gap })
+    + skipped.filter(row => floor.cars[row.slot].is_acknowledged)
+}

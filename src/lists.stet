@@ -1,8 +1,8 @@
 // The lists in the lower half of the screen.
 import extra/term_ui as ui
 import extra/tui { Style }
-import ./app { App }
-import ./plan { slot_number }
+import ./app { App, Watched }
+import ./plan { Slot, slot_number }
 import ./words
 
 const slot_column = ui.TableColumn { title: "Slot", width: :fixed(6), align: :right }
@@ -12,6 +12,44 @@ const body_column = ui.TableColumn { title: "Body", width: :fixed(11) }
 fn empty_list(message: Str) {
   ui.label(" {message}", style: Style { dim: true })
   ui.spacer()
+}
+
+// The cursor stays on its car as rows come and go. `row` is where it goes if that car has gone.
+pub data Cursor { slot: Slot? = none, row: Size = 0 }
+
+pub fn watch_list(app: App, edit cursor: Cursor) {
+  rows = app.watch_list
+  if rows.is_empty() {
+    cursor = Cursor {}
+    return empty_list("No body is missing, and no slot is skipped.")
+  }
+
+  due_column = ui.TableColumn { title: "Due in", width: :fixed(7), align: :right }
+  columns = [slot_column, car_column, body_column, due_column, ui.TableColumn { title: "Outlook" }]
+  current = rows.find_where(row => row.slot == cursor.slot) else min(cursor.row, rows.size - 1)
+  selected = ui.table_list("watch", columns, rows.size, current, (at, column) => {
+    row = rows[at]
+    match column {
+      0 => ui.label("{slot_number(row.slot)}", align: :right)
+      1 => ui.label(app.plan.cars[row.slot].id)
+      2 => ui.label(words.place(app.floor.cars[row.slot].place))
+      3 => ui.label(row.gap.map(gap => words.countdown(gap.time_left)) else "", align: :right)
+      else => outlook(app, row)
+    }
+  })
+
+  cursor = Cursor { slot: rows[selected].slot, row: selected }
+}
+
+fn outlook(app: App, row: Watched) {
+  if row.gap is some(gap) {
+    reason = gap.loss else return ui.label("can be repaired", style: Style { color: :green })
+    ui.label("LOST: {words.loss(reason)}", style: Style { color: :red, bold: true })
+  } else if app.floor.cars[row.slot].is_acknowledged {
+    ui.label("skipped, acknowledged")
+  } else {
+    ui.label("SKIPPED, not acknowledged", style: Style { color: :yellow, bold: true })
+  }
 }
 
 // The latest painted comes first.

@@ -33,15 +33,17 @@ const read_interval = 500ms
 fn follow_logs(path: Path, edit app: App, edit screen: Screen) {
   screen.read_failure = none
   folder.read_logs(path, edit app) catch e { screen.read_failure = "{e}" }
+  app.refresh(Clock.now())
 }
 
 // Takes over the terminal, runs the view until it ends, and then puts the terminal back.
 fn run_on_screen(path: Path, edit app: App) -> ui.Ending {
   var screen = Screen {}
+  app.refresh(Clock.now())
   (ending, received) = terminal.full_screen(time_to_stop, tty => with ScreenIo = tty.io() {
     ui.run_without_undo(view: (edit provider) => with ui.View = edit provider {
       if ui.every("logs", read_interval) { follow_logs(path, edit app, edit screen) }
-      view.show(app, edit screen, Clock.now())
+      view.show(app, edit screen)
     })
   })
 

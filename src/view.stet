@@ -3,7 +3,8 @@ import extra/term_ui as ui
 import extra/tui { Style }
 import ./app { App }
 import ./diagram
-import ./lists
+import ./gaps
+import ./lists { Cursor }
 import ./words
 
 const alarm = Style { color: :red, bold: true }
@@ -11,15 +12,16 @@ const alarm = Style { color: :red, bold: true }
 // The state of the interface.
 pub data Screen {
   tab: Size = 0,
+  cursor: Cursor = Cursor {},
   misplaced_row: Size = 0,
   // Why the logs couldn't be read at the last try.
   read_failure: Text? = none,
 }
 
 // This runs again after every key or timer, so change the state only inside a handler.
-pub fn show(app: App, edit screen: Screen, now: Moment) {
+pub fn show(app: App, edit screen: Screen) {
   ui.with_size((columns, rows) => {
-    header(app, now)
+    header(app)
     diagram.lanes(app, max(rows / 4, 1))
     diagram.painted_order(app, columns)
     tabbed_lists(app, edit screen)
@@ -30,31 +32,45 @@ pub fn show(app: App, edit screen: Screen, now: Moment) {
   if ui.is_pressed(:char('q'), help: "quit") { ui.quit() }
 }
 
-fn header(app: App, now: Moment) {
+fn header(app: App) {
   built = app.floor.cars.count(car => car.place is :built)
-  ui.row(gap: 3, () => {
+  ui.row(gap: 2, () => {
     ui.label("Car Sequence Watch", style: Style { bold: true })
     ui.label("Built {built} of {app.plan.cars.size}")
+    ui.label(next_slot(app))
     ui.spacer()
-    ui.label(scan_age(app, now))
+    ui.label(scan_age(app))
   })
 }
 
-fn scan_age(app: App, now: Moment) -> Text {
+fn next_slot(app: App) -> Text {
+  if not app.floor.cars.any(car => car.place is not :built and not car.is_canceled) {
+    return "Plan complete"
+  }
+
+  if app.floor.last_build is none { return "Line not started" }
+  "Next slot {words.countdown(gaps.countdown(app.floor, app.plant, 0, app.now))}"
+}
+
+fn scan_age(app: App) -> Text {
   last = app.last_scan else return "No scans yet"
-  if last > now {
-    "Last scan {words.minutes(last - now)} ahead"
+  if last > app.now {
+    "Last scan {words.minutes(last - app.now)} ahead"
   } else {
-    "Last scan {words.minutes(now - last)} ago"
+    "Last scan {words.minutes(app.now - last)} ago"
   }
 }
 
 fn tabbed_lists(app: App, edit screen: Screen) {
+  skipped = app.watch_list.count(row => row.gap is none)
+  watched = "Gaps: {app.watch_list.size - skipped}, skipped: {skipped}"
   misplaced = "Misplaced: {app.misplaced.size} of {app.floor.painted.size}"
   ignored = "Ignored lines: {app.bad_entries.size}"
-  ui.tabs("tabs", [misplaced, ignored], edit screen.tab, takes_focus: false)
+  ui.autofocus("watch")
+  ui.tabs("tabs", [watched, misplaced, ignored], edit screen.tab, takes_focus: false)
   match screen.tab {
-    0 => lists.misplaced(app, edit screen.misplaced_row)
+    0 => lists.watch_list(app, edit screen.cursor)
+    1 => lists.misplaced(app, edit screen.misplaced_row)
     else => lists.bad_entries(app)
   }
 }

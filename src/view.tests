@@ -3,6 +3,7 @@ import time
 import ./helpers { numbered_plan, start }
 import ./plant { Plant }
 
+const down = "\x1b[B"
 const left = "\x1b[D"
 const right = "\x1b[C"
 
@@ -23,9 +24,9 @@ fn Desk.scan(edit self, scans: Str) {
 
 // Returns the screen, with each run of spaces as one.
 fn Desk.text(edit self) -> Text {
-  frame = @session.render((edit provider) => with ui.View = edit provider {
-    show(@app, edit @screen, @now)
-  })
+  @app.refresh(@now)
+  frame =
+    @session.render((edit provider) => with ui.View = edit provider { show(@app, edit @screen) })
 
   frame.text().lines().map(line => line.words().list().join(" ")).join("\n")
 }
@@ -72,7 +73,7 @@ test "a bad scan is set aside, and the rest are read" {
 test "the lines that were ignored are listed, with the reason" {
   var desk = desk_after("K1 paint, K99 paint")
   expect desk.text().contains("Ignored lines: 1")
-  expect desk.press(right).contains("scans.log line 2: that car isn't in the plan")
+  expect desk.press("{right}{right}").contains("scans.log line 2: that car isn't in the plan")
   expect not desk.press(left).contains("scans.log line 2")
 }
 
@@ -80,5 +81,31 @@ test "only the late car is marked as misplaced" {
   var desk = desk_after("K1 paint, K2 repair, K3 paint, K4 paint, K5 paint, K2 paint, K6 paint")
   text = desk.text()
   expect text.contains("1 3 4 5 <2 6") and text.contains("Misplaced: 1 of 6")
-  expect text.contains("2 K2 arriving late")
+  expect desk.press(right).contains("2 K2 arriving late")
+}
+
+test "a missing body's countdown runs until its gap is lost" {
+  var desk = desk_after("K1 line, K2 lane 1, K3 repair, K4 lane 1")
+  expect desk.text().contains("3 K3 in repair 2:00 can be repaired")
+  desk.now += 45s
+  text = desk.text()
+  expect text.contains("3 K3 in repair 1:15 LOST: can't arrive in time")
+  expect text.contains("Next slot 0:15")
+}
+
+test "a skipped car is listed wherever its body is, until it's built" {
+  var desk = desk_after("K2 line")
+  expect desk.text().contains("1 K1 not painted SKIPPED")
+  desk.scan("K1 paint, K1 lane 2, K3 line")
+  expect desk.text().contains("1 K1 in lane 2 SKIPPED")
+  desk.scan("K1 line")
+  expect desk.text().contains("Gaps: 0, skipped: 0")
+}
+
+test "the cursor stays on its car when a row above it goes" {
+  var desk = desk_after("K4 line")
+  _ = desk.press(down)
+  desk.scan("K1 line")
+  _ = desk.text()
+  expect desk.screen.cursor == Cursor { slot: 1, row: 0 }
 }

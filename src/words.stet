@@ -1,5 +1,7 @@
 // How things are put to people.
 import ./floor { Place }
+import ./gaps { Loss }
+import ./plan { slot_number }
 
 // Minutes and seconds, as in 12:05.
 pub fn minutes(span: Duration) -> Text {
@@ -9,6 +11,21 @@ pub fn minutes(span: Duration) -> Text {
 }
 
 expect minutes(0s) == "0:00" and minutes(65900ms) == "1:05" and minutes(2h) == "120:00"
+
+pub fn countdown(time_left: Duration) -> Text {
+  if time_left < 0s { "-{minutes(0s - time_left)}" } else { minutes(time_left) }
+}
+
+expect countdown(61s) == "1:01" and countdown(-61s) == "-1:01"
+
+pub fn loss(reason: Loss) -> Text {
+  match reason {
+    :stuck_behind(later) => "stuck behind {slot_number(later)}"
+    :no_clear_lane => "every lane has a later car"
+    :no_room => "the lanes will fill first"
+    :too_late => "can't arrive in time"
+  }
+}
 
 pub fn place(body: Place) -> Text {
   match body {
