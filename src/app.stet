@@ -1,9 +1,10 @@
 // What the monitor knows. There are no ports here, so the caller passes in each file's contents.
+import ./advice { Advice }
 import ./floor { Floor, Refusal }
 import ./gaps { Gap }
 import ./logs { BadLine, Follower }
 import ./order { Misplaced }
-import ./plan { Plan, Slot }
+import ./plan { Plan, Slot, slot_number }
 import ./plant { Plant }
 
 // A line of a log that was ignored.
@@ -24,6 +25,7 @@ pub type App {
   // These are as of the last `refresh`.
   pub readonly now: Moment = Moment.epoch(),
   pub readonly watch_list: List<Watched> = [],
+  pub readonly advice: Advice = :lanes_empty,
 }
 
 pub fn App.new(take plan: Plan, plant: Plant) -> App {
@@ -53,6 +55,9 @@ fn App.apply_scan(edit self, line: Str) {
   @last_scan = scan.time
 }
 
+// As in "12 (K1012)".
+pub fn App.car_name(self, slot: Slot) -> Text { "{slot_number(slot)} ({@plan.cars[slot].id})" }
+
 pub fn App.were_scans_rewritten(self) -> Bool { @scans.was_rewritten() }
 
 // Works out what depends on the time. Call it after reading the logs, too.
@@ -62,7 +67,9 @@ pub fn App.refresh(edit self, now: Moment) {
   }
 
   @now = now
-  @watch_list = watch_list(@floor, gaps.find(@floor, @plant, now))
+  open_gaps = gaps.find(@floor, @plant, now)
+  @watch_list = watch_list(@floor, open_gaps)
+  @advice = advice.recommend(@floor, gaps.lost(open_gaps))
 }
 
 // What needs a planner comes first, so that old skips don't push it off the screen.

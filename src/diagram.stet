@@ -27,10 +27,7 @@ pub fn lanes(app: App, max_rows: Size) {
 
 fn lane_row(app: App, lane: Lane) -> List<Run> {
   bodies = app.floor.lanes[lane]
-  var runs: List<Run> = [
-    Run { text: "  Lane {lane + 1}".pad_end(label_width) },
-    Run { text: "│", style: faint },
-  ]
+  var runs: List<Run> = [lane_label(app, lane), Run { text: "│", style: faint }]
   for slot in bodies { runs.append(body(app, slot)) }
   for _ in bodies.size..app.plant.depth {
     runs.push(Run { text: " {"·".pad_start(number_width(app) + 1)} ", style: faint })
@@ -42,6 +39,12 @@ fn lane_row(app: App, lane: Lane) -> List<Run> {
   }
 
   runs
+}
+
+fn lane_label(app: App, lane: Lane) -> Run {
+  is_chosen = app.advice is :release(chosen, _) | :take_out(chosen, _) and chosen == lane
+  text = "{if is_chosen { "◀" } else { " " }} {"Lane {lane + 1}".pad_end(label_width - 2)}"
+  Run { text, style: if is_chosen { Style { color: :green, bold: true } } else { Style {} } }
 }
 
 // No screen is wide enough for more.

@@ -50,6 +50,10 @@ pub fn find(floor: Floor, plant: Plant, now: Moment) -> List<Gap> {
   gaps
 }
 
+pub fn lost(gaps: [Gap]) -> Set<Slot> {
+  Set.of(gaps.filter(gap => gap.loss is not none).map(gap => gap.slot))
+}
+
 // The time until the line needs a body, if it has this many slots to build first. Only the next
 // slot can be overdue. The others wait for it, so a break doesn't use up their time.
 pub fn countdown(floor: Floor, plant: Plant, slots_ahead: Size, now: Moment) -> Duration {

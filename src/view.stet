@@ -5,6 +5,7 @@ import ./app { App }
 import ./diagram
 import ./gaps
 import ./lists { Cursor }
+import ./plan { Slot }
 import ./words
 
 const alarm = Style { color: :red, bold: true }
@@ -22,6 +23,7 @@ pub data Screen {
 pub fn show(app: App, edit screen: Screen) {
   ui.with_size((columns, rows) => {
     header(app)
+    advice_banner(app)
     diagram.lanes(app, max(rows / 4, 1))
     diagram.painted_order(app, columns)
     tabbed_lists(app, edit screen)
@@ -58,6 +60,36 @@ fn scan_age(app: App) -> Text {
     "Last scan {words.minutes(last - app.now)} ahead"
   } else {
     "Last scan {words.minutes(app.now - last)} ago"
+  }
+}
+
+fn advice_banner(app: App) {
+  (text, color): (Text, tui.Color) = match app.advice {
+    :release(lane, slot) =>
+      ("RELEASE LANE {lane + 1}: {app.car_name(slot)}{release_note(app, slot)}", :green)
+    :take_out(lane, slot) =>
+      ("TAKE OUT OF LANE {lane + 1}: {app.car_name(slot)} is canceled", :magenta)
+    :hold(slot) =>
+      ("HOLD for {app.car_name(slot)}, {words.place(app.floor.cars[slot].place)}", :yellow)
+    :lanes_empty => ("The lanes are empty", :usual)
+  }
+
+  style = Style { color, bold: true, reverse: true }
+  ui.row(padding: (1, 0), style: style, () => ui.label(text, style: style))
+}
+
+fn release_note(app: App, released: Slot) -> Text {
+  if released < app.floor.line_at { return ", which was skipped" }
+
+  var passed = 0
+  for slot in app.floor.line_at..released {
+    if app.floor.is_open(slot) { passed += 1 }
+  }
+
+  if passed == 0 {
+    ""
+  } else {
+    ", which skips {passed.with_noun("lost slot", "lost slots")}"
   }
 }
 

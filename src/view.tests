@@ -109,3 +109,13 @@ test "the cursor stays on its car when a row above it goes" {
   _ = desk.text()
   expect desk.screen.cursor == Cursor { slot: 1, row: 0 }
 }
+
+test "the banner says what to do next, and the lane is marked" {
+  var desk = desk_after("K1 repair, K2 lane 2")
+  expect desk.text().contains("HOLD for 1 (K1), in repair") and not desk.text().contains("◀")
+  desk.scan("K3 lane 1")
+  expect desk.text().contains("RELEASE LANE 2: 2 (K2), which skips 1 lost slot")
+  expect desk.text().contains("◀ Lane 2")
+  desk.scan("K2 line, K1 paint, K1 lane 2")
+  expect desk.text().contains("RELEASE LANE 2: 1 (K1), which was skipped")
+}
