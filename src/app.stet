@@ -21,6 +21,7 @@ pub type App {
   pub readonly bad_entries: List<BadEntry> = [],
   pub readonly last_scan: Moment? = none,
   scans: Follower = Follower.new(),
+  decisions: Follower = Follower.new(),
 
   // These are as of the last `refresh`.
   pub readonly now: Moment = Moment.epoch(),
@@ -55,10 +56,21 @@ fn App.apply_scan(edit self, line: Str) {
   @last_scan = scan.time
 }
 
+pub fn App.read_decisions(edit self, contents: [u8]) {
+  for line in @decisions.new_lines(contents) {
+    ruling = logs.parse_ruling(@plan, line.text) catch e {
+      @bad_entries.push(BadEntry { file: "decisions.log", line, reason: e.message })
+      continue
+    }
+
+    @floor.decide(ruling.slot, ruling.decision)
+  }
+}
+
 // As in "12 (K1012)".
 pub fn App.car_name(self, slot: Slot) -> Text { "{slot_number(slot)} ({@plan.cars[slot].id})" }
 
-pub fn App.were_scans_rewritten(self) -> Bool { @scans.was_rewritten() }
+pub fn App.was_log_rewritten(self) -> Bool { @scans.was_rewritten() or @decisions.was_rewritten() }
 
 // Works out what depends on the time. Call it after reading the logs, too.
 pub fn App.refresh(edit self, now: Moment) {

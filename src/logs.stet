@@ -1,6 +1,6 @@
 // The logs that the monitor follows, whose lines are `TIME CAR WHAT`.
 import time
-import ./floor { Checkpoint }
+import ./floor { Checkpoint, Decision }
 import ./plan { Plan, Slot }
 
 pub data Line { number: Int, text: Text }
@@ -52,6 +52,7 @@ pub table BadLine | message: Str {
   bad_time        | "the time isn't like 2027-01-07T06:00:00Z"
   unknown_car     | "that car isn't in the plan"
   bad_checkpoint  | "it isn't paint, repair, out, lane N or line"
+  bad_decision    | "it isn't skip or cancel"
 }
 
 data Entry { time: Moment, slot: Slot, what: Text }
@@ -86,4 +87,22 @@ fn parse_checkpoint(what: Str) -> Checkpoint? {
       :lane(try Size.of(number - 1))
     }
   }
+}
+
+pub data Ruling { slot: Slot, decision: Decision }
+
+pub fn parse_ruling(plan: Plan, line: Str) -> Ruling {
+  entry = parse_entry(plan, line)
+  decision = Decision.from_name(entry.what) else fail BadLine.bad_decision
+  Ruling { slot: entry.slot, decision }
+}
+
+// Returns the log with one more line. An editor may have left its last line without an ending.
+pub fn with_ruling(log: [u8], plan: Plan, ruling: Ruling, now: Moment) -> List<u8> {
+  claim result.starts_with(log)
+
+  ending = if log.is_empty() or log.ends_with("\n") { "" } else { "\n" }
+  var longer = copy log
+  longer.extend("{ending}{time.format(now)} {plan.cars[ruling.slot].id} {ruling.decision.name}\n")
+  longer
 }

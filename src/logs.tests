@@ -1,4 +1,4 @@
-import ./helpers { numbered_plan }
+import ./helpers { SomeCar, few_cars, numbered_plan, start }
 
 test "a line is read once it has ended, and only once" {
   var follower = Follower.new()
@@ -47,3 +47,16 @@ test "a bad scan says what's wrong with it" {
   what = each("wash", "paint 1", "lane", "lane 0", "lane -1", "lane 99999999999999999999")
   expect parse_scan(plan, "2027-01-07T06:00:00Z K1 {what}") fails BadLine.bad_checkpoint
 }
+
+test "a ruling reads back, whatever was in the log" (
+  log: List<u8>,
+  slot: SomeCar,
+  decision: Decision,
+) {
+  plan = numbered_plan(few_cars)
+  var follower = Follower.new()
+  lines = follower.new_lines(with_ruling(log, plan, Ruling { slot, decision }, start))
+  expect parse_ruling(plan, lines[lines.size - 1].text) == Ruling { slot, decision }
+}
+
+expect parse_ruling(numbered_plan(1), "2027-01-07T06:00:00Z K1 line") fails BadLine.bad_decision

@@ -8,8 +8,9 @@ import terminal
 import extra/term_ui as ui
 import ./app { App }
 import ./folder
+import ./logs { Ruling }
 import ./plant { Count, Plant, Takt, Travel }
-import ./view { Screen }
+import ./view { Outcome, Request, Screen }
 
 // Compares the scans in FOLDER with its plan, and says which holding lane to release.
 data Options {
@@ -36,6 +37,30 @@ fn follow_logs(path: Path, edit app: App, edit screen: Screen) {
   app.refresh(Clock.now())
 }
 
+fn carry_out(path: Path, edit app: App, edit screen: Screen, request: Request) {
+  // The logs may have grown since the screen was drawn.
+  follow_logs(path, edit app, edit screen)
+  match request {
+    :decide(ruling) => {
+      screen.outcome = decide(path, app, ruling)
+
+      // The car's row moves or goes, and the cursor is left on the next one.
+      if screen.outcome is some(:done(_)) { screen.cursor.slot = none }
+      follow_logs(path, edit app, edit screen)
+    }
+  }
+}
+
+fn decide(path: Path, app: App, ruling: Ruling) -> Outcome {
+  car = app.car_name(ruling.slot)
+  if not app.floor.is_owed(ruling.slot) { return :failed("{car} is already built or canceled.") }
+  folder.save_ruling(path, app.plan, ruling, app.now) catch e { return :failed("Not saved: {e}") }
+  match ruling.decision {
+    :skip => :done("Acknowledged that {car} is skipped.")
+    :cancel => :done("Canceled {car}.")
+  }
+}
+
 // Takes over the terminal, runs the view until it ends, and then puts the terminal back.
 fn run_on_screen(path: Path, edit app: App) -> ui.Ending {
   var screen = Screen {}
@@ -44,6 +69,7 @@ fn run_on_screen(path: Path, edit app: App) -> ui.Ending {
     ui.run_without_undo(view: (edit provider) => with ui.View = edit provider {
       if ui.every("logs", read_interval) { follow_logs(path, edit app, edit screen) }
       view.show(app, edit screen)
+      if screen.request.take() is some(request) { carry_out(path, edit app, edit screen, request) }
     })
   })
 

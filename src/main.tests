@@ -1,6 +1,8 @@
 // These tests run the real main on a simulated machine, where waiting takes no time.
 import extra/tui
-import server/scenarios { HostProcess, becomes_true, run_command, start_command, write_file }
+import server/scenarios {
+  HostProcess, becomes_true, read_file, run_command, start_command, write_file,
+}
 
 const plan_text = "car,seats,dashboard\nK1,S1,D1\nK2,S2,D2\nK3,S3,D3\nK4,S4,D4\n"
 
@@ -56,5 +58,71 @@ test "scans are followed as they're written" with scenarios {
     expect shows(monitor, "Built 1 of 4")
     write_file("shift/scans.log", "2027-01-07T06:00:00Z K1 line\n2027-01-07T06:01:00Z K2 line\n")
     expect shows(monitor, "Built 2 of 4")
+  })
+}
+
+const three_skipped = "2027-01-07T06:00:00Z K4 line\n"
+
+// The decisions that are saved, without their times.
+fn saved_decisions() -> List<Text> {
+  log = read_file("shift/decisions.log") else return []
+  log.lines().map(line => line.words().list()[1..].join(" "))
+}
+
+test "skips and decisions outlast a power loss" with scenarios {
+  with_plan(() => {
+    write_file("shift/scans.log", three_skipped)
+    first = start_monitor()
+    first.type_text("acy")
+    expect shows(first, "Canceled 2 (K2).")
+    scenarios.power_loss()
+
+    second = start_monitor()
+    expect saved_decisions() == ["K1 skip", "K2 cancel"]
+    expect shows(second, "skipped: 2") and shows(second, "skipped, acknowledged")
+    expect shows(second, "SKIPPED, not acknowledged")
+  })
+}
+
+test "two planners who decide at the same time see each other's decisions" with scenarios {
+  with_plan(() => {
+    write_file("shift/scans.log", three_skipped)
+    (first, second) = (start_monitor(), start_monitor())
+    first.type_text("c")
+    second.type_text("\x1b[Bc")
+    expect shows(first, "Cancel 1 (K1)?") and shows(second, "Cancel 2 (K2)?")
+    simulate(only: [], () => {
+      first.type_text("y")
+      second.type_text("y")
+      expect shows(first, "skipped: 1") and shows(second, "skipped: 1")
+    })
+
+    expect saved_decisions().sorted() == ["K1 cancel", "K2 cancel"]
+  })
+}
+
+test "a decision that can't be saved isn't shown as made" with scenarios {
+  with_plan(() => {
+    write_file("shift/scans.log", three_skipped)
+    monitor = start_monitor()
+    scenarios.set_disk_fault(:full)
+    monitor.type_text("cy")
+    expect shows(monitor, "Not saved") and shows(monitor, "skipped: 3")
+
+    scenarios.set_disk_fault(:ok)
+    monitor.type_text("cy")
+    expect shows(monitor, "skipped: 2") and saved_decisions() == ["K1 cancel"]
+  })
+}
+
+test "a car that's built while the planner is being asked isn't canceled" with scenarios {
+  with_plan(() => {
+    write_file("shift/scans.log", three_skipped)
+    monitor = start_monitor()
+    monitor.type_text("c")
+    expect shows(monitor, "Cancel 1 (K1)?")
+    write_file("shift/scans.log", "{three_skipped}2027-01-07T06:01:00Z K1 line\n")
+    monitor.type_text("y")
+    expect shows(monitor, "1 (K1) is already built") and saved_decisions().is_empty()
   })
 }

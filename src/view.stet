@@ -5,16 +5,27 @@ import ./app { App }
 import ./diagram
 import ./gaps
 import ./lists { Cursor }
+import ./logs { Ruling }
 import ./plan { Slot }
 import ./words
 
 const alarm = Style { color: :red, bold: true }
+
+const message_time = 5s
+
+// What the planner has asked for, which main carries out.
+pub type Request = decide(Ruling)
+
+pub type Outcome = done(Text) | failed(Text)
 
 // The state of the interface.
 pub data Screen {
   tab: Size = 0,
   cursor: Cursor = Cursor {},
   misplaced_row: Size = 0,
+  confirming: Ruling? = none,
+  request: Request? = none,
+  outcome: Outcome? = none,
   // Why the logs couldn't be read at the last try.
   read_failure: Text? = none,
 }
@@ -28,10 +39,12 @@ pub fn show(app: App, edit screen: Screen) {
     diagram.painted_order(app, columns)
     tabbed_lists(app, edit screen)
     warnings(app, screen)
+    outcome_line(edit screen)
     ui.key_help()
   })
 
   if ui.is_pressed(:char('q'), help: "quit") { ui.quit() }
+  if screen.confirming is some(ruling) { confirm(app, edit screen, ruling) }
 }
 
 fn header(app: App) {
@@ -101,18 +114,63 @@ fn tabbed_lists(app: App, edit screen: Screen) {
   ui.autofocus("watch")
   ui.tabs("tabs", [watched, misplaced, ignored], edit screen.tab, takes_focus: false)
   match screen.tab {
-    0 => lists.watch_list(app, edit screen.cursor)
+    0 => {
+      lists.watch_list(app, edit screen.cursor)
+      if screen.cursor.slot is some(slot) { decision_keys(app, edit screen, slot) }
+    }
     1 => lists.misplaced(app, edit screen.misplaced_row)
     else => lists.bad_entries(app)
   }
 }
 
+// Acknowledging a skip only records what has happened. The others can't be undone, so they ask
+// first.
+fn decision_keys(app: App, edit screen: Screen, slot: Slot) {
+  skip = Ruling { slot, decision: :skip }
+  if not app.floor.is_skipped(slot) {
+    if ui.is_pressed(:char('a'), help: "skip this slot") { screen.confirming = skip }
+  } else if not app.floor.cars[slot].is_acknowledged {
+    if ui.is_pressed(:char('a'), help: "acknowledge") { screen.request = :decide(skip) }
+  }
+
+  if ui.is_pressed(:char('c'), help: "cancel car") {
+    screen.confirming = Ruling { slot, decision: :cancel }
+  }
+}
+
+fn confirm(app: App, edit screen: Screen, ruling: Ruling) {
+  (title, consequence) = match ruling.decision {
+    :skip => ("Skip", "The line won't wait for it. It stays listed until it's built or canceled.")
+    :cancel => ("Cancel", "It won't be built, and it leaves the list. This can't be undone.")
+  }
+
+  ui.dialog("confirm", "{title} {app.car_name(ruling.slot)}?", () => {
+    ui.text(consequence)
+    if ui.is_pressed(:char('y'), help: "yes") {
+      screen.request = :decide(ruling)
+      screen.confirming = none
+    }
+
+    if ui.is_pressed(:char('n'), help: "no") or ui.is_pressed(:escape) { screen.confirming = none }
+    ui.key_help()
+  })
+}
+
+// A failure stays until the next request, so that it isn't missed.
+fn outcome_line(edit screen: Screen) {
+  match screen.outcome {
+    some(:done(text)) => {
+      ui.label(text, style: Style { color: :green })
+      if ui.after(text, message_time) { screen.outcome = none }
+    }
+    some(:failed(text)) => ui.text(text, style: alarm)
+    none => {}
+  }
+}
+
 fn warnings(app: App, screen: Screen) {
   if screen.read_failure is some(failure) { ui.label("Out of date: {failure}", style: alarm) }
-  if app.were_scans_rewritten() {
-    ui.label(
-      "scans.log was rewritten. A restart would forget the scans that it lost.",
-      style: alarm,
-    )
+  if app.was_log_rewritten() {
+    ui.label("A log was rewritten. A restart would forget any lines that it lost.", style: alarm)
   }
 }

@@ -61,7 +61,7 @@ test "a lane with too many bodies shows them all" {
 test "nothing is forgotten when the scans are cut short" {
   var desk = desk_after("K2 line")
   desk.app.read_scans("")
-  expect desk.text().contains("scans.log was rewritten") and desk.app.floor.skipped() == [0]
+  expect desk.text().contains("A log was rewritten") and desk.app.floor.skipped() == [0]
 }
 
 test "a bad scan is set aside, and the rest are read" {
@@ -118,4 +118,30 @@ test "the banner says what to do next, and the lane is marked" {
   expect desk.text().contains("◀ Lane 2")
   desk.scan("K2 line, K1 paint, K1 lane 2")
   expect desk.text().contains("RELEASE LANE 2: 1 (K1), which was skipped")
+}
+
+test "a skipped slot is acknowledged at once, but a gap is only skipped after y" {
+  var desk = desk_after("K2 line, K3 repair")
+  _ = desk.press("a")
+  expect desk.screen.request.take() == :decide(Ruling { slot: 0, decision: :skip })
+  expect desk.press("{down}a").contains("Skip 3 (K3)?")
+  expect not desk.press("n").contains("Skip 3") and desk.screen.request is none
+  _ = desk.press("ay")
+  expect desk.screen.request == :decide(Ruling { slot: 2, decision: :skip })
+}
+
+test "y answers for the car that was asked about, even if the list has changed" {
+  var desk = desk_after("K3 line")
+  expect desk.press("c").contains("Cancel 1 (K1)?")
+  desk.scan("K1 line")
+  _ = desk.press("y")
+  expect desk.screen.request == :decide(Ruling { slot: 0, decision: :cancel })
+}
+
+test "nothing can be decided while the watch list is hidden or empty" {
+  var desk = desk_after("K2 line")
+  _ = desk.press("{right}acy")
+  desk.scan("K1 line")
+  _ = desk.press("{left}acy")
+  expect desk.screen.request is none
 }
