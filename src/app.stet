@@ -3,6 +3,7 @@ import ./advice { Advice }
 import ./floor { Floor, Refusal }
 import ./gaps { Gap }
 import ./logs { BadLine, Follower }
+import ./notices
 import ./order { Misplaced }
 import ./plan { Plan, Slot, slot_number }
 import ./plant { Plant }
@@ -27,6 +28,7 @@ pub type App {
   pub readonly now: Moment = Moment.epoch(),
   pub readonly watch_list: List<Watched> = [],
   pub readonly advice: Advice = :lanes_empty,
+  pub readonly notice_entries: List<notices.Entry> = [],
 }
 
 pub fn App.new(take plan: Plan, plant: Plant) -> App {
@@ -82,6 +84,7 @@ pub fn App.refresh(edit self, now: Moment) {
   open_gaps = gaps.find(@floor, @plant, now)
   @watch_list = watch_list(@floor, open_gaps)
   @advice = advice.recommend(@floor, gaps.lost(open_gaps))
+  @notice_entries = notices.entries(@floor)
 }
 
 // What needs a planner comes first, so that old skips don't push it off the screen.

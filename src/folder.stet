@@ -1,19 +1,22 @@
 // The files in the folder that's being watched. No other module uses the disk.
 import io
+import system
+import zone
 import ./app { App }
 import ./logs { Ruling }
+import ./notices { Station }
 import ./plan { Plan }
 
 pub fn read_plan(folder: Path) -> Plan { Plan.parse(io.read_text("{folder}/plan.csv")) }
 
 // Brings the app up to date with the logs.
 pub fn read_logs(folder: Path, edit app: App) {
-  app.read_decisions(read_log("{folder}/decisions.log"))
-  app.read_scans(read_log("{folder}/scans.log"))
+  app.read_decisions(read_or_empty("{folder}/decisions.log"))
+  app.read_scans(read_or_empty("{folder}/scans.log"))
 }
 
-// A log doesn't exist until it has its first line.
-fn read_log(path: Path) -> List<u8> {
+// A log or a notice doesn't exist until there's something to put in it.
+fn read_or_empty(path: Path) -> List<u8> {
   io.read(path) catch io.Error { reason: :missing, .. } { [] }
 }
 
@@ -29,3 +32,28 @@ pub fn save_ruling(folder: Path, plan: Plan, ruling: Ruling, now: Moment) {
     log => logs.with_ruling(log else [], plan, ruling, now),
   )
 }
+
+// Each notice is complete, so one that's left over from a failed save is only older than the other.
+pub fn save_notices(folder: Path, app: App) {
+  // The time names its zone, so UTC will do if the machine's own is unknown.
+  local = zone.local(system.time_zone()) catch _ { zone.Zone.new_utc() }
+  as_of = local.format("%Y-%m-%d %H:%M:%S %Z", app.now)
+  for station in Station.all {
+    io.save(
+      notice_path(folder, station),
+      notices.text(station, app.plan, app.notice_entries, as_of),
+    )
+  }
+}
+
+// A notice that can't be read is no use to its station, so it needs saving too.
+pub fn are_notices_current(folder: Path, app: App) -> Bool {
+  for station in Station.all {
+    saved = read_or_empty(notice_path(folder, station)) catch _ { return false }
+    if not notices.is_current(saved, station, app.plan, app.notice_entries) { return false }
+  }
+
+  true
+}
+
+fn notice_path(folder: Path, station: Station) -> Path { "{folder}/notice-{station.name}.txt" }

@@ -31,24 +31,34 @@ fn Options.plant(self) -> Plant {
 const time_to_stop = 5s
 const read_interval = 500ms
 
-fn follow_logs(path: Path, edit app: App, edit screen: Screen) {
+fn catch_up(path: Path, edit app: App, edit screen: Screen) {
   screen.read_failure = none
   folder.read_logs(path, edit app) catch e { screen.read_failure = "{e}" }
   app.refresh(Clock.now())
+  screen.are_notices_current = folder.are_notices_current(path, app)
 }
 
 fn carry_out(path: Path, edit app: App, edit screen: Screen, request: Request) {
   // The logs may have grown since the screen was drawn.
-  follow_logs(path, edit app, edit screen)
-  match request {
-    :decide(ruling) => {
-      screen.outcome = decide(path, app, ruling)
-
-      // The car's row moves or goes, and the cursor is left on the next one.
-      if screen.outcome is some(:done(_)) { screen.cursor.slot = none }
-      follow_logs(path, edit app, edit screen)
-    }
+  catch_up(path, edit app, edit screen)
+  if screen.read_failure is not none {
+    screen.outcome = :failed("Not saved, since the logs couldn't be read.")
+    return
   }
+
+  screen.outcome = match request {
+    :save_notices => save_notices(path, app)
+    :decide(ruling) => decide(path, app, ruling)
+  }
+
+  // A decided car's row moves or goes, and the cursor is left on the next one.
+  if request is :decide(_) and screen.outcome is some(:done(_)) { screen.cursor.slot = none }
+  catch_up(path, edit app, edit screen)
+}
+
+fn save_notices(path: Path, app: App) -> Outcome {
+  folder.save_notices(path, app) catch e { return :failed("Not saved: {e}") }
+  :done("Saved notice-seats.txt and notice-dashboards.txt.")
 }
 
 fn decide(path: Path, app: App, ruling: Ruling) -> Outcome {
@@ -64,10 +74,10 @@ fn decide(path: Path, app: App, ruling: Ruling) -> Outcome {
 // Takes over the terminal, runs the view until it ends, and then puts the terminal back.
 fn run_on_screen(path: Path, edit app: App) -> ui.Ending {
   var screen = Screen {}
-  app.refresh(Clock.now())
+  catch_up(path, edit app, edit screen)
   (ending, received) = terminal.full_screen(time_to_stop, tty => with ScreenIo = tty.io() {
     ui.run_without_undo(view: (edit provider) => with ui.View = edit provider {
-      if ui.every("logs", read_interval) { follow_logs(path, edit app, edit screen) }
+      if ui.every("logs", read_interval) { catch_up(path, edit app, edit screen) }
       view.show(app, edit screen)
       if screen.request.take() is some(request) { carry_out(path, edit app, edit screen, request) }
     })

@@ -126,3 +126,38 @@ test "a car that's built while the planner is being asked isn't canceled" with s
     expect shows(monitor, "1 (K1) is already built") and saved_decisions().is_empty()
   })
 }
+
+fn notice(station: Str) -> Text {
+  read_file("shift/notice-{station}.txt") else panic("it's missing")
+}
+
+test "s saves a notice for each station, and the help says when there's news for them"
+    with scenarios {
+  with_plan(() => {
+    write_file("shift/scans.log", three_skipped)
+    monitor = start_monitor()
+    expect shows(monitor, "save NEW notices")
+    monitor.type_text("as")
+    expect shows(monitor, "Saved notice") and shows(monitor, "save notices")
+    expect notice("seats").contains("car K1: S1\n")
+      and notice("dashboards").contains("car K1: D1\n")
+
+    write_file("shift/scans.log", "{three_skipped}2027-01-07T06:01:00Z K1 line\n")
+    expect shows(monitor, "save NEW notices")
+    scenarios.set_disk_fault(:full)
+    monitor.type_text("s")
+    expect shows(monitor, "Not saved") and shows(monitor, "save NEW notices")
+    expect notice("seats").contains("car K1")
+  })
+}
+
+test "logs that can't be read are reported, and nothing is saved from them" with scenarios {
+  with_plan(() => {
+    write_file("shift/scans.log", three_skipped)
+    monitor = start_monitor()
+    scenarios.main_host().edit_disk(disk => disk.denied = ["shift/scans.log"])
+    expect shows(monitor, "Out of date") and shows(monitor, "skipped: 3")
+    monitor.type_text("s")
+    expect shows(monitor, "Not saved") and read_file("shift/notice-seats.txt") is none
+  })
+}

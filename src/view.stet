@@ -14,7 +14,7 @@ const alarm = Style { color: :red, bold: true }
 const message_time = 5s
 
 // What the planner has asked for, which main carries out.
-pub type Request = decide(Ruling)
+pub type Request = decide(Ruling) | save_notices
 
 pub type Outcome = done(Text) | failed(Text)
 
@@ -26,6 +26,7 @@ pub data Screen {
   confirming: Ruling? = none,
   request: Request? = none,
   outcome: Outcome? = none,
+  are_notices_current: Bool = true,
   // Why the logs couldn't be read at the last try.
   read_failure: Text? = none,
 }
@@ -43,6 +44,8 @@ pub fn show(app: App, edit screen: Screen) {
     ui.key_help()
   })
 
+  save_help = if screen.are_notices_current { "save notices" } else { "save NEW notices" }
+  if ui.is_pressed(:char('s'), help: save_help) { screen.request = :save_notices }
   if ui.is_pressed(:char('q'), help: "quit") { ui.quit() }
   if screen.confirming is some(ruling) { confirm(app, edit screen, ruling) }
 }
