@@ -13,6 +13,9 @@ const alarm = Style { color: :red, bold: true }
 
 const message_time = 5s
 
+// A shorter screen leaves out the painted order, so that the lists still have room.
+const rows_for_everything = 20
+
 // What the planner has asked for, which main carries out.
 pub type Request = decide(Ruling) | save_notices
 
@@ -37,11 +40,15 @@ pub fn show(app: App, edit screen: Screen) {
     header(app)
     advice_banner(app)
     diagram.lanes(app, max(rows / 4, 1))
-    diagram.painted_order(app, columns)
+    if rows >= rows_for_everything { diagram.painted_order(app, columns) }
     tabbed_lists(app, edit screen)
     warnings(app, screen)
     outcome_line(edit screen)
-    ui.key_help()
+    ui.row(() => {
+      ui.key_help()
+      ui.spacer()
+      ui.label("↑↓ car  ←→ list", style: Style { dim: true })
+    })
   })
 
   save_help = if screen.are_notices_current { "save notices" } else { "save NEW notices" }

@@ -145,3 +145,29 @@ test "nothing can be decided while the watch list is hidden or empty" {
   _ = desk.press("{left}acy")
   expect desk.screen.request is none
 }
+
+test "a short screen still lists the skipped cars" {
+  var desk = desk_after("K2 line")
+  desk.session.resize((80, 12))
+  expect desk.text().contains("1 K1 not painted SKIPPED")
+}
+
+test "no scans, keys or screen size break the view, or put the cursor on an unlisted car" (
+  moves: List<(u8, u8, u8)>,
+  columns: u8,
+  rows: u8,
+) {
+  checkpoints = ["paint", "repair", "out", "lane 1", "lane 2", "lane 3", "line"]
+  var desk = Desk { session: ui.Session.new((Int(columns), Int(rows))) }
+  for (car, checkpoint, choice) in moves {
+    desk.scan("K{car % 13} {checkpoints[checkpoint % checkpoints.size]}")
+    desk.now += 20s
+    _ = desk.text()
+    events = desk.session.active_events()
+    desk.session.send_event(events[choice % events.size])
+    _ = desk.text()
+    if desk.screen.tab == 0 and desk.screen.cursor.slot is some(slot) {
+      expect desk.app.watch_list.any(row => row.slot == slot)
+    }
+  }
+}
