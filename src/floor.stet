@@ -67,13 +67,21 @@ pub fn Floor.is_skipped(self, slot: Slot) -> Bool {
 pub fn Floor.is_open(self, slot: Slot) -> Bool {
   require slot < @cars.size
 
+  claim result
+    == (slot >= @line_at and not @cars[slot].is_acknowledged and not @cars[slot].is_canceled)
+
   @is_owed(slot) and not @is_skipped(slot)
 }
 
 pub fn Floor.skipped(self) -> List<Slot> {
   claim every slot in 0..@cars.size { result.has(slot) == @is_skipped(slot) }
 
-  // A car that a later one was built ahead of is on the list, unless it's built or canceled.
+  // A car that a planner has skipped is on the list, unless it's built or canceled.
+  claim every slot, car in @cars {
+    if car.is_acknowledged { result.has(slot) or car.place is :built or car.is_canceled }
+  }
+
+  // So is one that a later car was built ahead of.
   claim every slot in 0..@cars.size {
     every later in slot..@cars.size {
       if @cars[later].place is :built {
