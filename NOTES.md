@@ -17,3 +17,28 @@
    a slot that they still can.
 5. A decision goes to the car that I chose, and once the screen shows it, it's saved.
 6. A station's notice names every skipped or canceled car, with that station's own part.
+
+## Other rules
+- Scans count in the order of their lines. Their times only drive the countdowns, and a time in the
+  future counts as now.
+- A scan is believed even if earlier ones were missed, so a lane can be overfull. A body that never
+  had a `paint` scan isn't in the painted order, and nor is one that's in repair or taken out.
+- A scan of a built car is ignored, as is a line that can't be understood. Both are listed. A line
+  isn't read until it ends with a line break.
+- To undo a wrong `line` scan or a decision, remove its line from the log and restart. If a log is
+  rewritten while the monitor runs, it forgets nothing, reads only the new lines and shows a warning.
+- plan.csv is read once, at the start. Each id has to be one word, and different from the others.
+- A body is missing if a later car is ahead of it, or if it's in repair or taken out. One that's in a
+  lane only has a gap if it's stuck.
+- Each gap is judged by itself, supposing the best choice of lanes and a repair that ends right now.
+  So "can be repaired" isn't a promise. A lost gap recovers if the facts change before it's skipped.
+- The next slot is due one takt after the last `line` scan, and each slot after it adds a takt, unless
+  it's skipped or canceled. While the line is overdue, the later countdowns stand still. Before the
+  first `line` scan they all do, and no gap is lost for lack of time.
+- A canceled body at the front of a lane is recommended first, to be taken out (`out`). If it's
+  scanned at the line anyway, it counts as built.
+- Only a car on the watch list can be skipped or canceled from the screen.
+- A notice includes skips that nobody has acknowledged, and marks them. It has the local time, or UTC
+  if the machine's zone is unknown.
+- While a log can't be read, the screen says that it's out of date, and nothing can be saved.
+- There can be 1 to 1,000 lanes, of 1 to 1,000 bodies each.
