@@ -13,7 +13,7 @@ spec fn is_in_order(painted: [Slot], positions: [Size]) -> Bool {
   }
 }
 
-// For each car, how many can follow it in planned order, at most.
+// Whether each car from `from` on outranks every car that could follow it in a run.
 spec fn are_ranks(painted: [Slot], ranks: [Size], from: Int) -> Bool {
   ranks.size == painted.size and every i in from..painted.size {
     every j in i + 1..painted.size {
@@ -35,7 +35,8 @@ fn longest_run(painted: [Slot]) -> List<Size> {
   var heads = List<Size>()
   var next = List.filled(painted.size, Size(0)), ranks = List.filled(painted.size, Size(0))
   for at in reverse 0..painted.size {
-    invariant next.size == painted.size and are_ranks(painted, ranks, at)
+    // This is why no run can be longer than the number of ranks.
+    invariant are_ranks(painted, ranks, at)
     invariant every k in 0..heads.size { at <= heads[k] < painted.size and ranks[heads[k]] == k }
     invariant every k in 0..heads.size {
       every l in k..heads.size { painted[heads[k]] >= painted[heads[l]] }
@@ -110,8 +111,6 @@ pub fn misplaced(painted: [Slot]) -> List<Misplaced> {
     invariant every i in 0..at {
       is_blamed(cars, painted[i]) or (kept_count > 0 and painted[i] <= painted[run[kept_count - 1]])
     }
-
-    invariant rest_are_in_order(painted, at, cars)
 
     if run.get(kept_count) == at {
       kept_count += 1
