@@ -171,3 +171,13 @@ test "no scans, keys or screen size break the view, or put the cursor on an unli
     }
   }
 }
+
+test "Tab moves to the lanes if they don't all fit, so that they can be scrolled" {
+  var desk = Desk {
+    app: App.new(numbered_plan(12), Plant { lanes: 9, depth: 3, takt: 60s, travel: 90s }),
+  }
+
+  desk.scan("K3 line")
+  expect not desk.press(down).contains("Lane 7") and desk.screen.cursor.slot == 1
+  expect desk.press("\t{down}").contains("Lane 7")
+}
