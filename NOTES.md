@@ -5,6 +5,10 @@
   of those slots have to come off the rail first. It still counts as one misplaced car.
 - **Which gaps can the lanes "no longer repair"?** Here it's those whose body can't reach the line
   on time and ahead of every later car, if bodies leave a lane only by its front.
+- **Does a skipped car that comes back take a takt of its own?** Here it does, so the slots after it
+  are due later. Otherwise a gap would be called lost that following the advice repairs.
+- **Should "on time" allow for a stop that's bound to come?** Here it supposes that the line keeps its
+  takt. So if the line stops, even for lack of bodies, a gap that couldn't arrive in time may recover.
 - **Where do the plan and the scans come from?** The spec doesn't say, so they're files in one folder.
 
 ## Rules that must always hold
@@ -34,9 +38,12 @@
   lane only has a gap if it's stuck.
 - Each gap is judged by itself, supposing the best choice of lanes and a repair that ends right now.
   So "can be repaired" isn't a promise. A lost gap recovers if the facts change before it's skipped.
-- The next slot is due one takt after the last `line` scan, and each slot after it adds a takt, unless
-  it's skipped or canceled. While the line is overdue, the later countdowns stand still. Before the
-  first `line` scan they all do, and no gap is lost for lack of time.
+- The next car is due one takt after the last `line` scan. A gap's countdown adds a takt for each
+  earlier slot that isn't skipped or canceled. It adds one for an earlier skipped car too, if that can
+  be built first: it's in a lane with only earlier or canceled cars in front of it, or it's on the
+  conveyor and will arrive before the line runs out of earlier cars. A body in a lane counts as arrived.
+- While the line is overdue, the later countdowns stand still. Before the first `line` scan they all
+  do, and no gap is lost for lack of time.
 - A canceled body at the front of a lane is recommended first, to be taken out (`out`). If it's
   scanned at the line anyway, it counts as built.
 - Only a car on the watch list can be skipped or canceled from the screen.

@@ -19,46 +19,95 @@ pub data Gap { slot: Slot, time_left: Duration, loss: Loss? }
 pub fn find(floor: Floor, plant: Plant, now: Moment) -> List<Gap> {
   arriving_first = later_cars_arriving_first(floor)
   latest_in_lanes = floor.lanes.flat_map(bodies => bodies.filter(body => floor.is_owed(body))).max()
+  returning = floor.conveyor.filter(body => floor.is_skipped(body))
 
-  var gaps = List<Gap>(), slots_ahead: Size = 0
+  var gaps = List<Gap>(), open_ahead: Size = 0
   for slot in floor.line_at..floor.cars.size {
     if not floor.is_open(slot) { continue }
-    time_left = countdown(floor, plant, slots_ahead, now)
-    slots_ahead += 1
-
-    place = floor.cars[slot].place
-    if place is :lane(lane) {
-      if blocker(floor, floor.lanes[lane], slot) is some(later) {
-        gaps.push(Gap { slot, time_left, loss: :stuck_behind(later) })
-      }
-
-      continue
-    }
 
     is_overtaken = arriving_first[slot] > 0 or (latest_in_lanes is some(latest) and latest > slot)
-    if not is_overtaken and place is not :repair | :out { continue }
-
-    var loss = lane_loss(floor, plant, slot, arriving_first[slot])
-    has_started = floor.last_build is not none
-    if loss is none and has_started and time_to_arrive(place, plant, now) > time_left {
-      loss = :too_late
+    if is_missing(floor, slot, is_overtaken) {
+      builds = builds_before(floor, plant, now, slot, open_ahead, returning)
+      time_left = countdown(floor, plant, builds, now)
+      loss = predict_loss(floor, plant, now, slot, arriving_first[slot], time_left)
+      gaps.push(Gap { slot, time_left, loss })
     }
 
-    gaps.push(Gap { slot, time_left, loss })
+    open_ahead += 1
   }
 
   gaps
+}
+
+fn is_missing(floor: Floor, slot: Slot, is_overtaken: Bool) -> Bool {
+  match floor.cars[slot].place {
+    :lane(lane) => blocker(floor, floor.lanes[lane], slot) is not none
+    :repair | :out => true
+    :unpainted | :conveyor(_) => is_overtaken
+    :built => false
+  }
+}
+
+fn predict_loss(
+  floor: Floor,
+  plant: Plant,
+  now: Moment,
+  slot: Slot,
+  arriving_first: Size,
+  time_left: Duration,
+) -> Loss? {
+  place = floor.cars[slot].place
+  if place is :lane(lane) {
+    return :stuck_behind(try blocker(floor, floor.lanes[lane], slot))
+  }
+
+  if lane_loss(floor, plant, slot, arriving_first) is some(loss) { return loss }
+
+  has_started = floor.last_build is not none
+  if has_started and time_to_arrive(place, plant, now) > time_left { :too_late } else { none }
 }
 
 pub fn lost(gaps: [Gap]) -> Set<Slot> {
   Set.of(gaps.filter(gap => gap.loss is not none).map(gap => gap.slot))
 }
 
-// The time until the line needs a body, if it has this many slots to build first. Only the next
-// slot can be overdue. The others wait for it, so a break doesn't use up their time.
-pub fn countdown(floor: Floor, plant: Plant, slots_ahead: Size, now: Moment) -> Duration {
+// How many cars the line can build before `slot`. A skipped car takes a takt like any other, so it
+// counts if it can go first without stopping the line. `returning` has those on the conveyor.
+fn builds_before(
+  floor: Floor,
+  plant: Plant,
+  now: Moment,
+  slot: Slot,
+  open_ahead: Size,
+  returning: [Slot],
+) -> Size {
+  var builds: Size = open_ahead
+  for bodies in floor.lanes { builds += skipped_at_front(floor, bodies, slot) }
+  for body in returning {
+    if body > slot { continue }
+    wait = time_to_arrive(floor.cars[body].place, plant, now)
+    if wait <= countdown(floor, plant, builds, now) { builds += 1 }
+  }
+
+  builds
+}
+
+// How many skipped cars can leave this lane before `slot` is built.
+fn skipped_at_front(floor: Floor, bodies: [Slot], slot: Slot) -> Size {
+  var count: Size = 0
+  for body in bodies {
+    if body >= slot and floor.is_owed(body) { break }
+    if floor.is_skipped(body) { count += 1 }
+  }
+
+  count
+}
+
+// The time until the line needs a body, if it has this many cars to build first. Only the next
+// one can be overdue. The others wait for it, so a break doesn't use up their time.
+pub fn countdown(floor: Floor, plant: Plant, builds: Size, now: Moment) -> Duration {
   next = if floor.last_build is some(time) { plant.takt - age(time, now) } else { 0s }
-  if slots_ahead == 0 { next } else { max(next, 0s) + plant.takt * slots_ahead }
+  if builds == 0 { next } else { max(next, 0s) + plant.takt * builds }
 }
 
 fn time_to_arrive(place: Place, plant: Plant, now: Moment) -> Duration {

@@ -55,6 +55,37 @@ test "no time passes before the line starts, or before a scan's own time" {
   expect seconds_left([:build(0), :enter(2, 0)], -8760h) == [60]
 }
 
+test "a skipped car that's back in a lane gives the slots after it another takt" {
+  usual = Plant { lanes: 4, depth: 6, takt: 60s, travel: 3m }
+  var floor = Floor.new(5, usual.lanes)
+  floor.scan(3, :paint, start - 40s)
+  floor.scan(1, :line, start - 10s)
+  floor.scan(0, :lane(0), start)
+  floor.scan(2, :lane(1), start)
+  floor.scan(4, :lane(1), start)
+  expect find(floor, usual, start) == [Gap { slot: 3, time_left: 170s, loss: none }]
+
+  floor.scan(0, :line, start + 50s)
+  expect find(floor, usual, start + 50s) == [Gap { slot: 3, time_left: 120s, loss: none }]
+}
+
+test "a skipped car in a lane only adds a takt for the slots that it can go ahead of" {
+  expect seconds_left([:build(1), :enter(3, 0), :enter(0, 0), :repair(4)], 0s) == [60, 240]
+  expect seconds_left([:build(0), :decide(2, :skip), :enter(2, 0), :repair(3)], 0s) == [60, 180]
+
+  behind_canceled: List<Step> = [:build(1), :enter(3, 0), :enter(0, 0), :decide(3, :cancel)]
+  expect seconds_left(behind_canceled + [:repair(2)], 0s) == [120]
+}
+
+test "a skipped car on the conveyor only adds a takt if the line needn't wait for it" {
+  expect seconds_left([:build(1), :paint(0), :repair(2), :repair(3)], 0s) == [60, 180]
+}
+
+test "a skipped car that can't be released doesn't keep a gap waiting for ever" {
+  steps: List<Step> = [:build(1), :enter(3, 0), each(Step.enter(0, 0), Step.paint(0))]
+  expect lost(find(floor_after(steps), Plant { ..small, travel: 0s }, start + 61s)).has(2)
+}
+
 // The bodies that are waiting, for a search that shares nothing with the prediction.
 data Yard { lanes: List<List<Slot>>, conveyor: List<Slot> }
 
