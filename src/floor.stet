@@ -38,6 +38,38 @@ pub type Floor {
   // Only building or canceling a car takes it off the list.
   claim every method { keeps_skipped(old self, self) }
 
+  // A lane or the conveyor only holds cars whose place it is, so a built car is in none of them.
+  claim every lane, bodies in @lanes {
+    every body in bodies {
+      body < @cars.size and @cars[body].place is :lane(own) and own == lane
+    }
+  }
+
+  claim every body in @conveyor { body < @cars.size and @cars[body].place is :conveyor(_) }
+
+  // It holds all of those cars.
+  claim every slot, car in @cars {
+    if car.place is :lane(lane) { lane < @lanes.size and @lanes[lane].has(slot) }
+  }
+
+  claim every slot, car in @cars {
+    if car.place is :conveyor(_) { @conveyor.has(slot) }
+  }
+
+  // A body that's in repair or taken out isn't in the painted order.
+  claim every body in @painted {
+    body < @cars.size and @cars[body].place is :conveyor(_) | :lane(_) | :built
+  }
+
+  claim every bodies in @lanes { has_no_repeats(bodies) }
+  claim has_no_repeats(@conveyor) and has_no_repeats(@painted)
+
+pub spec fn has_no_repeats(bodies: [Slot]) -> Bool {
+  every j in 0..bodies.size {
+    every i in 0..j { bodies[i] != bodies[j] }
+  }
+}
+
 spec fn keeps_skipped(before: Floor, after: Floor) -> Bool {
   after.cars.size == before.cars.size and every slot in 0..before.cars.size {
     if before.is_skipped(slot) {
@@ -47,6 +79,9 @@ spec fn keeps_skipped(before: Floor, after: Floor) -> Bool {
 }
 
 pub fn Floor.new(car_count: Size, lane_count: Size) -> Floor {
+  claim result.cars.size == car_count and every car in result.cars { car == Status {} }
+  claim result.lanes.size == lane_count and result.line_at == 0 and result.last_build is none
+
   Floor { cars: List.filled(car_count, Status {}), lanes: List.filled(lane_count, List<Slot>()) }
 }
 
@@ -103,6 +138,18 @@ pub table Refusal | message: Str {
   no_such_lane    | "there's no such lane"
 }
 
+spec fn place_after(checkpoint: Checkpoint, time: Moment) -> Place {
+  match checkpoint {
+    :paint => :conveyor(time)
+    :repair => :repair
+    :out => :out
+    :lane(lane) => :lane(lane)
+    :line => :built
+  }
+}
+
+spec fn others(bodies: [Slot], slot: Slot) -> [Slot] { bodies.filter(body => body != slot) }
+
 // Moves a body to where it was scanned. Scanners miss bodies, so it can come from anywhere, and a
 // lane can end up with more than it holds.
 pub fn Floor.scan(edit self, slot: Slot, checkpoint: Checkpoint, time: Moment) {
@@ -112,6 +159,43 @@ pub fn Floor.scan(edit self, slot: Slot, checkpoint: Checkpoint, time: Moment) {
   claim every other in 0..@cars.size { other == slot or @cars[other] == (old @cars)[other] }
   claim @cars[slot].is_canceled == (old @cars)[slot].is_canceled
   claim (@cars[slot].place is :built) == ((old @cars)[slot].place is :built or checkpoint is :line)
+  claim @cars[slot].is_acknowledged == (old @cars)[slot].is_acknowledged
+
+  // A scan is believed, unless the car is built or there's no such lane.
+  claim fails
+    == ((old @cars)[slot].place is :built or (checkpoint is :lane(lane) and lane >= @lanes.size))
+  claim if succeeds { @cars[slot].place == place_after(checkpoint, time) }
+
+  // The body leaves its queue and joins the back of its new one. The others keep their order.
+  claim @lanes.size == old @lanes.size
+  claim if succeeds {
+    every lane, bodies in old @lanes {
+      if checkpoint is :lane(entered) and entered == lane {
+        @lanes[lane] == others(bodies, slot) + [slot]
+      } else {
+        @lanes[lane] == others(bodies, slot)
+      }
+    }
+  }
+
+  claim if succeeds {
+    @conveyor == others(old @conveyor, slot) + if checkpoint is :paint { [slot] } else { [] }
+  }
+
+  claim if succeeds {
+    match checkpoint {
+      :paint => @painted == others(old @painted, slot) + [slot]
+      :repair | :out => @painted == others(old @painted, slot)
+      :lane(_) | :line => @painted == old @painted
+    }
+  }
+
+  // Only a build moves the line, and never backward.
+  claim if succeeds and checkpoint is :line {
+    @line_at == max(old @line_at, slot + 1) and @last_build == time
+  } else {
+    @line_at == old @line_at and @last_build == old @last_build
+  }
 
   if @cars[slot].place is :built { fail Refusal.already_built }
   if checkpoint is :lane(lane) and lane >= @lanes.size { fail Refusal.no_such_lane }
@@ -146,6 +230,10 @@ pub fn Floor.scan(edit self, slot: Slot, checkpoint: Checkpoint, time: Moment) {
 }
 
 fn remove_body(edit bodies: List<Slot>, slot: Slot) {
+  proved require has_no_repeats(bodies)
+  claim bodies == others(old bodies, slot)
+  claim has_no_repeats(bodies)
+
   if bodies.find(slot) is some(at) { _ = bodies.remove(at) }
 }
 
@@ -157,6 +245,11 @@ pub fn Floor.decide(edit self, slot: Slot, decision: Decision) {
   claim @cars[slot].place == (old @cars)[slot].place
   claim @cars[slot].is_canceled == ((old @cars)[slot].is_canceled or decision is :cancel)
   claim if decision is :skip and @is_owed(slot) { @is_skipped(slot) }
+  claim @cars[slot].is_acknowledged == ((old @cars)[slot].is_acknowledged or decision is :skip)
+
+  // A decision moves no body, and doesn't move the line.
+  claim @lanes == old @lanes and @conveyor == old @conveyor and @painted == old @painted
+  claim @line_at == old @line_at and @last_build == old @last_build
 
   match decision {
     :skip => @cars[slot].is_acknowledged = true
