@@ -3,6 +3,7 @@
 // A gap is repaired if its body reaches the line on time, and ahead of every later car. Each gap is
 // judged by itself, supposing that bodies are sent to the lanes that suit it best.
 import ./floor { Floor, Place }
+import ./gap_rules as rules
 import ./plan { Slot }
 import ./plant { Plant }
 
@@ -15,8 +16,38 @@ pub type Loss =
 // `time_left` is negative if the line is already waiting for this slot.
 pub data Gap { slot: Slot, time_left: Duration, loss: Loss? }
 
+pub spec fn is_right(floor: Floor, plant: Plant, gap: Gap) -> Bool {
+  rules.has_gap(floor, gap.slot) and is_right_loss(floor, plant, gap.slot, gap.loss)
+}
+
+spec fn is_right_loss(floor: Floor, plant: Plant, slot: Slot, loss: Loss?) -> Bool {
+  slot < floor.cars.size and match loss {
+    some(:stuck_behind(later)) => floor.cars[slot].place is :lane(lane)
+      and rules.in_front(floor.lanes[lane], slot).has(later)
+      and rules.waits_for(floor, later, slot)
+    some(:no_clear_lane) => rules.has_no_clear_lane(floor, slot)
+    some(:no_room) => rules.has_no_room(floor, plant.depth, slot)
+    some(:too_late) | none => not rules.is_cut_off(floor, plant.depth, slot)
+  }
+}
+
+pub spec fn are_in_order(gaps: [Gap]) -> Bool {
+  every j in 0..gaps.size {
+    every i in 0..j { gaps[i].slot < gaps[j].slot }
+  }
+}
+
 // Returns the gaps in planned order.
 pub fn find(floor: Floor, plant: Plant, now: Moment) -> List<Gap> {
+  claim every slot in 0..floor.cars.size {
+    if rules.has_gap(floor, slot) {
+      any gap in result { gap.slot == slot }
+    }
+  }
+
+  claim every gap in result { is_right(floor, plant, gap) }
+  claim are_in_order(result)
+
   arriving_first = later_cars_arriving_first(floor)
   latest_in_lanes = floor.lanes.flat_map(bodies => bodies.filter(body => floor.is_owed(body))).max()
   returning = floor.conveyor.filter(body => floor.is_skipped(body))
@@ -40,6 +71,10 @@ pub fn find(floor: Floor, plant: Plant, now: Moment) -> List<Gap> {
 }
 
 fn is_missing(floor: Floor, slot: Slot, is_overtaken: Bool) -> Bool {
+  proved require slot < floor.cars.size and floor.is_open(slot)
+  proved require is_overtaken == rules.is_overtaken(floor, slot)
+  claim result == rules.has_gap(floor, slot)
+
   match floor.cars[slot].place {
     :lane(lane) => blocker(floor, floor.lanes[lane], slot) is not none
     :repair | :out => true
@@ -56,6 +91,10 @@ fn predict_loss(
   arriving_first: Size,
   time_left: Duration,
 ) -> Loss? {
+  proved require rules.has_gap(floor, slot)
+  proved require arriving_first == rules.later_in_front(floor, floor.conveyor, slot)
+  claim is_right_loss(floor, plant, slot, result)
+
   place = floor.cars[slot].place
   if place is :lane(lane) {
     return :stuck_behind(try blocker(floor, floor.lanes[lane], slot))
@@ -68,6 +107,10 @@ fn predict_loss(
 }
 
 pub fn lost(gaps: [Gap]) -> Set<Slot> {
+  claim every slot: Slot {
+    result.has(slot) == any gap in gaps { gap.slot == slot and gap.loss is not none }
+  }
+
   Set.of(gaps.filter(gap => gap.loss is not none).map(gap => gap.slot))
 }
 
@@ -122,6 +165,12 @@ fn is_later(floor: Floor, body: Slot, slot: Slot) -> Bool { body > slot and floo
 
 // The first later car that's in front of `slot` in its lane.
 fn blocker(floor: Floor, bodies: [Slot], slot: Slot) -> Slot? {
+  proved require every body in bodies { body < floor.cars.size }
+  claim (result is not none) == rules.has_later(floor, rules.in_front(bodies, slot), slot)
+  claim if result is some(later) {
+    rules.in_front(bodies, slot).has(later) and rules.waits_for(floor, later, slot)
+  }
+
   first = try bodies.first_where(body => body == slot or is_later(floor, body, slot))
   if first == slot { none } else { first }
 }
@@ -129,28 +178,88 @@ fn blocker(floor: Floor, bodies: [Slot], slot: Slot) -> Slot? {
 // For each slot whose body hasn't reached the lanes, how many later cars are on the conveyor ahead
 // of it. A body that isn't painted yet will come after all of them.
 fn later_cars_arriving_first(floor: Floor) -> List<Size> {
+  claim result.size == floor.cars.size
+  claim every slot in floor.line_at..floor.cars.size {
+    result[slot] == rules.later_in_front(floor, floor.conveyor, slot)
+  }
+
   var counts = List.filled(floor.cars.size, Size(0))
   var ahead = List<Slot>()  // in planned order
-  for slot in floor.conveyor {
+  for done, slot in floor.conveyor {
+    invariant counts.size == floor.cars.size
+    invariant is_rising(ahead)
+    invariant every other: Slot {
+      ahead.count(body => body > other)
+        == floor.conveyor[..done].count(body => rules.waits_for(floor, body, other))
+    }
+
+    invariant every body in ahead { floor.conveyor[..done].has(body) }
+    invariant every i in 0..done {
+      counts[floor.conveyor[i]] == rules.later_in_front(floor, floor.conveyor, floor.conveyor[i])
+    }
+
     at = ahead.partition_point(body => body < slot)
+    proof count_above(ahead, slot, at)
+    prove rules.in_front(floor.conveyor, slot) == floor.conveyor[..done]
     counts[slot] = ahead.size - at
     if floor.is_owed(slot) { ahead.insert(at, slot) }
   }
 
   for slot in floor.line_at..floor.cars.size {
+    invariant counts.size == floor.cars.size
+    invariant every other in floor.line_at..floor.cars.size {
+      if other < slot or floor.cars[other].place is :conveyor(_) {
+        counts[other] == rules.later_in_front(floor, floor.conveyor, other)
+      }
+    }
+
     if floor.cars[slot].place is not :conveyor(_) {
-      counts[slot] = ahead.size - ahead.partition_point(body => body < slot)
+      at = ahead.partition_point(body => body < slot)
+      proof count_above(ahead, slot, at)
+      prove rules.in_front(floor.conveyor, slot) == floor.conveyor
+      counts[slot] = ahead.size - at
     }
   }
 
   counts
 }
 
+spec fn is_rising(slots: [Slot]) -> Bool {
+  every j in 0..slots.size {
+    every i in 0..j { slots[i] < slots[j] }
+  }
+}
+
+proof fn count_above(slots: [Slot], slot: Slot, at: Int) {
+  require 0 <= at <= slots.size, every i, body in slots { (body > slot) == (i >= at) }
+  claim slots.count(body => body > slot) == slots.size - at
+
+  if slots.size > 0 {
+    count_above(slots[..slots.size - 1], slot, min(at, slots.size - 1))
+  }
+}
+
 // A missing body needs one lane with no later car in it. The later cars that arrive first have to
 // fit in the others, from which nothing can leave once a later car is at the front.
 fn lane_loss(floor: Floor, plant: Plant, slot: Slot, arriving_first: Size) -> Loss? {
+  claim result
+    == if rules.has_no_clear_lane(floor, slot) {
+      some(Loss.no_clear_lane)
+    } else if floor.lanes.sum(bodies => rules.room(floor, plant.depth, bodies, slot))
+        < arriving_first + plant.depth {
+          some(Loss.no_room)
+        } else {
+          none
+        }
+
   var clear_lanes = 0, room = 0
-  for bodies in floor.lanes {
+  for lane, bodies in floor.lanes {
+    invariant clear_lanes >= 0
+    invariant (clear_lanes == 0)
+      == every i in 0..lane { rules.has_later(floor, floor.lanes[i], slot) }
+    invariant room + clear_lanes * plant.depth
+      == floor.lanes[..lane].sum(each => rules.room(floor, plant.depth, each, slot))
+
     if bodies.find_where(body => is_later(floor, body, slot)) is some(at) {
       room += max(plant.depth - (bodies.size - at), 0)
     } else {
