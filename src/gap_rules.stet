@@ -2,6 +2,7 @@
 // give the same answers, so it mustn't call that module's code.
 import ./floor { Floor }
 import ./plan { Slot }
+import ./plant { Plant }
 
 // Whether `body` is still to be built, and planned after `slot`.
 pub spec fn waits_for(floor: Floor, body: Slot, slot: Slot) -> Bool {
@@ -56,4 +57,75 @@ pub spec fn is_cut_off(floor: Floor, depth: Int, slot: Slot) -> Bool {
     and (floor.cars[slot].place is :lane(_)
       or has_no_clear_lane(floor, slot)
       or has_no_room(floor, depth, slot))
+}
+
+// Times are in microseconds from here on. This is the longest Duration, some 36,000 years.
+const longest_time = 1 << 60
+
+spec fn since(time: Moment, now: Moment) -> Int {
+  if time < now { (now - time).micros() } else { 0 }
+}
+
+// The least time that a body which isn't in a lane needs to reach the line.
+pub spec fn arrives_in(floor: Floor, plant: Plant, now: Moment, slot: Slot) -> Int {
+  if slot < floor.cars.size and floor.cars[slot].place is :conveyor(painted) {
+    max(plant.travel.micros() - since(painted, now), 0)
+  } else {
+    plant.travel.micros()
+  }
+}
+
+// The time until the takt that follows this many builds.
+pub spec fn takt_in(floor: Floor, plant: Plant, now: Moment, builds: Int) -> Int {
+  takt = plant.takt.micros()
+  next = if floor.last_build is some(last) { takt - since(last, now) } else { 0 }
+  stands_still = next < 0 and builds > 0
+  min(takt * builds + if stands_still { 0 } else { next }, longest_time)
+}
+
+pub spec fn is_skipped(floor: Floor, body: Slot) -> Bool {
+  body < floor.cars.size and floor.is_skipped(body)
+}
+
+pub spec fn open_before(floor: Floor, slot: Int) -> Int {
+  range_list(floor.line_at, slot)
+    .count(earlier => 0 <= earlier < floor.cars.size and floor.is_open(earlier))
+}
+
+// The skipped cars in a lane that have neither `slot` nor a later car in front of them.
+pub spec fn skipped_in_reach(floor: Floor, bodies: [Slot], slot: Slot) -> Int {
+  end = bodies.find_where(body => body == slot or waits_for(floor, body, slot)) else bodies.size
+  bodies[..end].count(body => is_skipped(floor, body))
+}
+
+// Adds to `builds` each earlier car of `returning` that arrives by the takt that it would fill.
+pub spec fn with_returning(
+  floor: Floor,
+  plant: Plant,
+  now: Moment,
+  slot: Slot,
+  builds: Int,
+  returning: [Slot],
+) -> Int {
+  body = returning.last() else return builds
+  before = with_returning(floor, plant, now, slot, builds, returning[..returning.size - 1])
+  is_in_time = arrives_in(floor, plant, now, body) <= takt_in(floor, plant, now, before)
+  if body <= slot and is_in_time { before + 1 } else { before }
+}
+
+pub spec fn due_in(floor: Floor, plant: Plant, now: Moment, slot: Slot) -> Int {
+  ready =
+    open_before(floor, slot) + floor.lanes.sum(bodies => skipped_in_reach(floor, bodies, slot))
+  returning = floor.conveyor.filter(body => is_skipped(floor, body))
+  takt_in(floor, plant, now, with_returning(floor, plant, now, slot, ready, returning))
+}
+
+pub spec fn is_too_late(floor: Floor, plant: Plant, now: Moment, slot: Slot) -> Bool {
+  floor.last_build is not none
+    and arrives_in(floor, plant, now, slot) > due_in(floor, plant, now, slot)
+}
+
+pub spec fn is_lost(floor: Floor, plant: Plant, now: Moment, slot: Slot) -> Bool {
+  is_cut_off(floor, plant.depth, slot)
+    or (has_gap(floor, slot) and is_too_late(floor, plant, now, slot))
 }

@@ -16,18 +16,21 @@ pub type Loss =
 // `time_left` is negative if the line is already waiting for this slot.
 pub data Gap { slot: Slot, time_left: Duration, loss: Loss? }
 
-pub spec fn is_right(floor: Floor, plant: Plant, gap: Gap) -> Bool {
-  rules.has_gap(floor, gap.slot) and is_right_loss(floor, plant, gap.slot, gap.loss)
+pub spec fn is_right(floor: Floor, plant: Plant, now: Moment, gap: Gap) -> Bool {
+  rules.has_gap(floor, gap.slot)
+    and gap.time_left.micros() == rules.due_in(floor, plant, now, gap.slot)
+    and is_right_loss(floor, plant, now, gap.slot, gap.loss)
 }
 
-spec fn is_right_loss(floor: Floor, plant: Plant, slot: Slot, loss: Loss?) -> Bool {
+spec fn is_right_loss(floor: Floor, plant: Plant, now: Moment, slot: Slot, loss: Loss?) -> Bool {
   slot < floor.cars.size and match loss {
     some(:stuck_behind(later)) => floor.cars[slot].place is :lane(lane)
       and rules.in_front(floor.lanes[lane], slot).has(later)
       and rules.waits_for(floor, later, slot)
     some(:no_clear_lane) => rules.has_no_clear_lane(floor, slot)
     some(:no_room) => rules.has_no_room(floor, plant.depth, slot)
-    some(:too_late) | none => not rules.is_cut_off(floor, plant.depth, slot)
+    some(:too_late) => rules.is_too_late(floor, plant, now, slot)
+    none => not rules.is_lost(floor, plant, now, slot)
   }
 }
 
@@ -45,7 +48,7 @@ pub fn find(floor: Floor, plant: Plant, now: Moment) -> List<Gap> {
     }
   }
 
-  claim every gap in result { is_right(floor, plant, gap) }
+  claim every gap in result { is_right(floor, plant, now, gap) }
   claim are_in_order(result)
 
   arriving_first = later_cars_arriving_first(floor)
@@ -54,6 +57,15 @@ pub fn find(floor: Floor, plant: Plant, now: Moment) -> List<Gap> {
 
   var gaps = List<Gap>(), open_ahead: Size = 0
   for slot in floor.line_at..floor.cars.size {
+    invariant open_ahead == rules.open_before(floor, slot)
+    invariant every gap in gaps { gap.slot < slot and is_right(floor, plant, now, gap) }
+    invariant are_in_order(gaps)
+    invariant every earlier in 0..slot {
+      if rules.has_gap(floor, earlier) {
+        any gap in gaps { gap.slot == earlier }
+      }
+    }
+
     if not floor.is_open(slot) { continue }
 
     is_overtaken = arriving_first[slot] > 0 or (latest_in_lanes is some(latest) and latest > slot)
@@ -93,7 +105,8 @@ fn predict_loss(
 ) -> Loss? {
   proved require rules.has_gap(floor, slot)
   proved require arriving_first == rules.later_in_front(floor, floor.conveyor, slot)
-  claim is_right_loss(floor, plant, slot, result)
+  proved require time_left.micros() == rules.due_in(floor, plant, now, slot)
+  claim is_right_loss(floor, plant, now, slot, result)
 
   place = floor.cars[slot].place
   if place is :lane(lane) {
@@ -124,9 +137,21 @@ fn builds_before(
   open_ahead: Size,
   returning: [Slot],
 ) -> Size {
+  proved require slot < floor.cars.size and floor.is_open(slot)
+  spec ready = open_ahead + floor.lanes.sum(bodies => rules.skipped_in_reach(floor, bodies, slot))
+  claim result == rules.with_returning(floor, plant, now, slot, ready, returning)
+
   var builds: Size = open_ahead
-  for bodies in floor.lanes { builds += skipped_at_front(floor, bodies, slot) }
-  for body in returning {
+  for lane, bodies in floor.lanes {
+    invariant builds
+      == open_ahead + floor.lanes[..lane].sum(each => rules.skipped_in_reach(floor, each, slot))
+
+    builds += skipped_at_front(floor, bodies, slot)
+  }
+
+  for done, body in returning {
+    invariant builds == rules.with_returning(floor, plant, now, slot, ready, returning[..done])
+
     if body > slot { continue }
     wait = time_to_arrive(floor.cars[body].place, plant, now)
     if wait <= countdown(floor, plant, builds, now) { builds += 1 }
@@ -137,8 +162,17 @@ fn builds_before(
 
 // How many skipped cars can leave this lane before `slot` is built.
 fn skipped_at_front(floor: Floor, bodies: [Slot], slot: Slot) -> Size {
+  proved require slot < floor.cars.size and floor.is_open(slot)
+  claim result == rules.skipped_in_reach(floor, bodies, slot)
+
   var count: Size = 0
-  for body in bodies {
+  for at, body in bodies {
+    invariant every i in 0..at {
+      bodies[i] != slot and not rules.waits_for(floor, bodies[i], slot)
+    }
+
+    invariant count == bodies[..at].count(each => rules.is_skipped(floor, each))
+
     if body >= slot and floor.is_owed(body) { break }
     if floor.is_skipped(body) { count += 1 }
   }
@@ -149,6 +183,11 @@ fn skipped_at_front(floor: Floor, bodies: [Slot], slot: Slot) -> Size {
 // The time until the line needs a body, if it has this many cars to build first. Only the next
 // one can be overdue. The others wait for it, so a break doesn't use up their time.
 pub fn countdown(floor: Floor, plant: Plant, builds: Size, now: Moment) -> Duration {
+  claim result.micros() == rules.takt_in(floor, plant, now, builds)
+
+  // However wrong a scanner's clock is, the next car is due within a takt, and no other is.
+  claim if builds == 0 { result <= plant.takt } else { result >= plant.takt }
+
   next = if floor.last_build is some(time) { plant.takt - age(time, now) } else { 0s }
   if builds == 0 { next } else { max(next, 0s) + plant.takt * builds }
 }
