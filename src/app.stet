@@ -87,11 +87,33 @@ pub fn App.refresh(edit self, now: Moment) {
   @notice_entries = notices.entries(@floor)
 }
 
+spec fn lists_each_once(rows: [Watched]) -> Bool {
+  every j in 0..rows.size {
+    every i in 0..j { rows[i].slot != rows[j].slot }
+  }
+}
+
 // What needs a planner comes first, so that old skips don't push it off the screen.
 fn watch_list(floor: Floor, open_gaps: [Gap]) -> List<Watched> {
+  proved require gaps.are_in_order(open_gaps)
+  proved require every gap in open_gaps { gap.slot < floor.cars.size and floor.is_open(gap.slot) }
+
   claim every slot in 0..floor.cars.size {
     if floor.is_skipped(slot) { result.has(Watched { slot }) }
   }
+
+  claim every gap in open_gaps { result.has(Watched { slot: gap.slot, gap }) }
+
+  // It lists nothing else.
+  claim every row in result {
+    if row.gap is some(gap) {
+      gap.slot == row.slot and open_gaps.has(gap)
+    } else {
+      row.slot < floor.cars.size and floor.is_skipped(row.slot)
+    }
+  }
+
+  claim lists_each_once(result)
 
   skipped = floor.skipped().map(slot => Watched { slot })
   skipped.filter(row => not floor.cars[row.slot].is_acknowledged)

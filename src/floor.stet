@@ -35,6 +35,9 @@ pub type Floor {
     if @cars[slot].place is :built { slot < @line_at }
   }
 
+  // And the line has passed no slot unless a later car is built.
+  claim @line_at == 0 or @cars[@line_at - 1].place is :built
+
   // Only building or canceling a car takes it off the list.
   claim every method { keeps_skipped(old self, self) }
 
@@ -110,6 +113,10 @@ pub fn Floor.is_open(self, slot: Slot) -> Bool {
 
 pub fn Floor.skipped(self) -> List<Slot> {
   claim every slot in 0..@cars.size { result.has(slot) == @is_skipped(slot) }
+  claim has_no_repeats(result)
+  claim every slot in result {
+    slot < @cars.size and @cars[slot].place is not :built and not @cars[slot].is_canceled
+  }
 
   // A car that a planner has skipped is on the list, unless it's built or canceled.
   claim every slot, car in @cars {
