@@ -14,6 +14,32 @@ pub data Entry { slot: Slot, action: Action, is_confirmed: Bool }
 // A skip that no planner has acknowledged is included, since its parts are on the rail all the
 // same.
 pub fn entries(floor: Floor) -> List<Entry> {
+  claim every slot, car in floor.cars {
+    if floor.is_skipped(slot) {
+      result.has(Entry { slot, action: :set_aside, is_confirmed: car.is_acknowledged })
+    }
+  }
+
+  claim every slot, car in floor.cars {
+    if car.is_canceled and car.place is not :built {
+      result.has(Entry { slot, action: :send_back, is_confirmed: true })
+    }
+  }
+
+  // No part is pulled for a car that's built or keeps its slot, or returned while it's still
+  // needed.
+  claim every entry in result {
+    entry.slot < floor.cars.size
+      and floor.cars[entry.slot].place is not :built
+      and not floor.is_open(entry.slot)
+      and (entry.action is :send_back) == floor.cars[entry.slot].is_canceled
+  }
+
+  // Each car is named once, in the order of the parts on the rail.
+  claim every j in 0..result.size {
+    every i in 0..j { result[i].slot < result[j].slot }
+  }
+
   var found = List<Entry>()
   for slot, car in floor.cars {
     if floor.is_skipped(slot) {
@@ -33,13 +59,46 @@ fn part_for(station: Station, car: Car) -> Str {
   }
 }
 
+spec fn line_for(station: Station, plan: Plan, entry: Entry) -> [u8] {
+  car = plan.cars.get(entry.slot) else return []
+  part = if station is :seats { car.seats.bytes } else { car.dashboard.bytes }
+  ending = if entry.is_confirmed { "\n".bytes } else { " (not yet acknowledged)\n".bytes }
+  "  slot ".bytes
+    + signed_decimal(entry.slot + 1)
+    + ", car ".bytes
+    + car.id.bytes
+    + ": ".bytes
+    + part
+    + ending
+}
+
+spec fn section_for(station: Station, plan: Plan, listed: [Entry], action: Action) -> [u8] {
+  own = listed.filter(entry => entry.action == action)
+  lines = if own.size == 0 {
+    "  none\n".bytes
+  } else {
+    own.flat_map(entry => line_for(station, plan, entry))
+  }
+
+  "\n".bytes + action.heading.bytes + "\n".bytes + lines
+}
+
+// A line for each entry, under its own heading and with this station's part.
+pub spec fn lists_for(station: Station, plan: Plan, listed: [Entry]) -> [u8] {
+  section_for(station, plan, listed, :set_aside) + section_for(station, plan, listed, :send_back)
+}
+
 pub fn text(station: Station, plan: Plan, listed: [Entry], as_of: Str) -> Text {
+  claim result.bytes.ends_with(lists_for(station, plan, listed))
+
   title = "Notice for the {station.name} station\nAs of {as_of}. It replaces any earlier notice.\n"
   title + sections(station, plan, listed)
 }
 
 // Whether the notice that a station has, if any, says all that a new one would.
 pub fn is_current(saved: [u8], station: Station, plan: Plan, listed: [Entry]) -> Bool {
+  claim if result and not listed.is_empty() { saved.ends_with(lists_for(station, plan, listed)) }
+
   if saved.is_empty() {
     listed.is_empty()
   } else {
@@ -48,19 +107,24 @@ pub fn is_current(saved: [u8], station: Station, plan: Plan, listed: [Entry]) ->
 }
 
 fn sections(station: Station, plan: Plan, listed: [Entry]) -> Text {
-  var notice = ""
-  for action in Action.all {
-    notice.add("\n{action.heading}\n")
-    section = listed.filter(entry => entry.action == action)
-    if section.is_empty() { notice.add("  none\n") }
-    for entry in section {
-      car = plan.cars[entry.slot]
-      remark = if entry.is_confirmed { "" } else { " (not yet acknowledged)" }
-      notice.add(
-        "  slot {slot_number(entry.slot)}, car {car.id}: {part_for(station, car)}{remark}\n"
-      )
-    }
+  claim result.bytes == lists_for(station, plan, listed)
+
+  section(station, plan, listed, :set_aside) + section(station, plan, listed, :send_back)
+}
+
+fn section(station: Station, plan: Plan, listed: [Entry], action: Action) -> Text {
+  claim result.bytes == section_for(station, plan, listed, action)
+
+  own = listed.filter(entry => entry.action == action)
+  var lines = ""
+  for at, entry in own {
+    invariant lines.bytes == own[..at].flat_map(done => line_for(station, plan, done))
+
+    car = plan.cars[entry.slot]
+    remark = if entry.is_confirmed { "" } else { " (not yet acknowledged)" }
+    lines.add("  slot {slot_number(entry.slot)}, car {car.id}: {part_for(station, car)}{remark}\n")
   }
 
-  notice
+  if own.is_empty() { lines = "  none\n" }
+  "\n{action.heading}\n{lines}"
 }
