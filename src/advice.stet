@@ -8,7 +8,7 @@ pub type Advice =
   | hold(Slot)            // Any release would skip this slot, which can still be repaired.
   | lanes_empty
 
-spec fn is_front(floor: Floor, lane: Int, slot: Int) -> Bool {
+pub spec fn is_front(floor: Floor, lane: Int, slot: Int) -> Bool {
   0 <= lane < floor.lanes.size and floor.lanes[lane].size > 0 and floor.lanes[lane][0] == slot
 }
 
@@ -21,6 +21,11 @@ pub fn recommend(floor: Floor, lost: Set<Slot>) -> Advice {
 
   claim if result is :take_out(lane, slot) {
     is_front(floor, lane, slot) and floor.cars[slot].is_canceled
+  }
+
+  // A canceled car at the front is dealt with before any other.
+  claim if result is not :take_out(_, _) {
+    every bodies in floor.lanes { bodies.is_empty() or not floor.cars[bodies[0]].is_canceled }
   }
 
   // A release skips no slot that could be saved, and passes no other front car.

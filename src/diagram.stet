@@ -42,7 +42,7 @@ fn lane_row(app: App, lane: Lane) -> List<Run> {
 }
 
 fn lane_label(app: App, lane: Lane) -> Run {
-  is_chosen = app.advice is :release(chosen, _) | :take_out(chosen, _) and chosen == lane
+  is_chosen = app.forecast.advice is :release(chosen, _) | :take_out(chosen, _) and chosen == lane
   text = "{if is_chosen { "◀" } else { " " }} {"Lane {lane + 1}".pad_end(label_width - 2)}"
   Run { text, style: if is_chosen { Style { color: :green, bold: true } } else { Style {} } }
 }

@@ -73,7 +73,7 @@ pub spec fn has_no_repeats(bodies: [Slot]) -> Bool {
   }
 }
 
-spec fn keeps_skipped(before: Floor, after: Floor) -> Bool {
+pub spec fn keeps_skipped(before: Floor, after: Floor) -> Bool {
   after.cars.size == before.cars.size and every slot in 0..before.cars.size {
     if before.is_skipped(slot) {
       after.is_skipped(slot) or after.cars[slot].place is :built or after.cars[slot].is_canceled

@@ -41,7 +41,7 @@ pub fn save_notices(folder: Path, app: App) {
   for station in Station.all {
     io.save(
       notice_path(folder, station),
-      notices.text(station, app.plan, app.notice_entries, as_of),
+      notices.text(station, app.plan, app.forecast.notice_entries, as_of),
     )
   }
 }
@@ -50,7 +50,9 @@ pub fn save_notices(folder: Path, app: App) {
 pub fn are_notices_current(folder: Path, app: App) -> Bool {
   for station in Station.all {
     saved = read_or_empty(notice_path(folder, station)) catch _ { return false }
-    if not notices.is_current(saved, station, app.plan, app.notice_entries) { return false }
+    if not notices.is_current(saved, station, app.plan, app.forecast.notice_entries) {
+      return false
+    }
   }
 
   true

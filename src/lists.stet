@@ -1,7 +1,8 @@
 // The lists in the lower half of the screen.
 import extra/term_ui as ui
 import extra/tui { Style }
-import ./app { App, Watched }
+import ./app { App }
+import ./forecast { Watched }
 import ./plan { Slot, slot_number }
 import ./words
 
@@ -18,7 +19,7 @@ fn empty_list(message: Str) {
 pub data Cursor { slot: Slot? = none, row: Size = 0 }
 
 pub fn watch_list(app: App, edit cursor: Cursor) {
-  rows = app.watch_list
+  rows = app.forecast.watch_list
   if rows.is_empty() {
     cursor = Cursor {}
     return empty_list("No body is missing, and no slot is skipped.")

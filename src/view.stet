@@ -87,7 +87,7 @@ fn scan_age(app: App) -> Text {
 }
 
 fn advice_banner(app: App) {
-  (text, color): (Text, tui.Color) = match app.advice {
+  (text, color): (Text, tui.Color) = match app.forecast.advice {
     :release(lane, slot) =>
       ("RELEASE LANE {lane + 1}: {app.car_name(slot)}{release_note(app, slot)}", :green)
     :take_out(lane, slot) =>
@@ -117,8 +117,8 @@ fn release_note(app: App, released: Slot) -> Text {
 }
 
 fn tabbed_lists(app: App, edit screen: Screen) {
-  skipped = app.watch_list.count(row => row.gap is none)
-  watched = "Gaps: {app.watch_list.size - skipped}, skipped: {skipped}"
+  skipped = app.forecast.watch_list.count(row => row.gap is none)
+  watched = "Gaps: {app.forecast.watch_list.size - skipped}, skipped: {skipped}"
   misplaced = "Misplaced: {app.misplaced.size} of {app.floor.painted.size}"
   ignored = "Ignored lines: {app.bad_entries.size}"
   ui.autofocus("watch")

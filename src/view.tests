@@ -167,7 +167,7 @@ test "no scans, keys or screen size break the view, or put the cursor on an unli
     desk.session.send_event(events[choice % events.size])
     _ = desk.text()
     if desk.screen.tab == 0 and desk.screen.cursor.slot is some(slot) {
-      expect desk.app.watch_list.any(row => row.slot == slot)
+      expect desk.app.forecast.watch_list.any(row => row.slot == slot)
     }
   }
 }

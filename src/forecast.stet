@@ -1,0 +1,99 @@
+// What the monitor makes of one floor, at one time.
+import ./advice { Advice }
+import ./floor { Floor }
+import ./gap_rules { has_gap, is_lost }
+import ./gaps { Gap }
+import ./notices
+import ./plan { Slot }
+import ./plant { Plant }
+
+// A row of the watch list. It has no gap if the slot has been skipped.
+pub data Watched { slot: Slot, gap: Gap? = none }
+
+pub data Forecast { watch_list: List<Watched>, advice: Advice, notice_entries: List<notices.Entry> }
+
+pub fn Forecast.new(floor: Floor, plant: Plant, now: Moment) -> Forecast {
+  claim if result.advice is :release(lane, slot) | :take_out(lane, slot) {
+    advice.is_front(floor, lane, slot) and floor.cars[slot].place == :lane(lane)
+  }
+
+  // A release only passes slots that are lost, and the line is never held for one of those.
+  claim if result.advice is :release(_, slot) {
+    every earlier in 0..slot {
+      not floor.is_open(earlier) or is_lost(floor, plant, now, earlier)
+    }
+  }
+
+  claim if result.advice is :hold(slot) {
+    has_gap(floor, slot) and not is_lost(floor, plant, now, slot)
+  }
+
+  // The watch list has every skipped car and every gap, once each, and nothing else.
+  claim every slot in 0..floor.cars.size {
+    if floor.is_skipped(slot) { result.watch_list.has(Watched { slot }) }
+  }
+
+  claim every slot in 0..floor.cars.size {
+    if has_gap(floor, slot) {
+      any row in result.watch_list { row.slot == slot }
+    }
+  }
+
+  claim lists_each_once(result.watch_list)
+  claim every row in result.watch_list {
+    if row.gap is some(gap) {
+      gap.slot == row.slot and gaps.is_right(floor, plant, now, gap)
+    } else {
+      floor.is_skipped(row.slot)
+    }
+  }
+
+  claim every row in result.watch_list {
+    floor.cars[row.slot].place is not :built and not floor.cars[row.slot].is_canceled
+  }
+
+  claim result.notice_entries == notices.entries(floor)
+
+  open_gaps = gaps.find(floor, plant, now)
+  lost = gaps.lost(open_gaps)
+  prove every slot in 0..floor.cars.size { lost.has(slot) == is_lost(floor, plant, now, slot) }
+  Forecast {
+    watch_list: watch_list(floor, open_gaps),
+    advice: advice.recommend(floor, lost),
+    notice_entries: notices.entries(floor),
+  }
+}
+
+spec fn lists_each_once(rows: [Watched]) -> Bool {
+  every j in 0..rows.size {
+    every i in 0..j { rows[i].slot != rows[j].slot }
+  }
+}
+
+// What needs a planner comes first, so that old skips don't push it off the screen.
+fn watch_list(floor: Floor, open_gaps: [Gap]) -> List<Watched> {
+  proved require gaps.are_in_order(open_gaps)
+  proved require every gap in open_gaps { gap.slot < floor.cars.size and floor.is_open(gap.slot) }
+
+  claim every slot in 0..floor.cars.size {
+    if floor.is_skipped(slot) { result.has(Watched { slot }) }
+  }
+
+  claim every gap in open_gaps { result.has(Watched { slot: gap.slot, gap }) }
+
+  // It lists nothing else.
+  claim every row in result {
+    if row.gap is some(gap) {
+      gap.slot == row.slot and open_gaps.has(gap)
+    } else {
+      row.slot < floor.cars.size and floor.is_skipped(row.slot)
+    }
+  }
+
+  claim lists_each_once(result)
+
+  skipped = floor.skipped().map(slot => Watched { slot })
+  skipped.filter(row => not floor.cars[row.slot].is_acknowledged)
+    + open_gaps.map(gap => Watched { slot: gap.slot, gap })
+    + skipped.filter(row => floor.cars[row.slot].is_acknowledged)
+}
