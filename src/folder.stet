@@ -26,6 +26,8 @@ const longest_wait = 2s
 // This doesn't change the app, which only learns of a decision by reading it back. So a screen
 // never shows one that a restart or another planner wouldn't see.
 pub fn save_ruling(folder: Path, plan: Plan, ruling: Ruling, now: Moment) {
+  claim if succeeds { io.update returned _ }
+
   io.update(
     "{folder}/decisions.log",
     wait: longest_wait,
@@ -35,15 +37,25 @@ pub fn save_ruling(folder: Path, plan: Plan, ruling: Ruling, now: Moment) {
 
 // Each notice is complete, so one that's left over from a failed save is only older than the other.
 pub fn save_notices(folder: Path, app: App) {
+  claim if succeeds {
+    save_notice(station: :seats) returned _ and save_notice(station: :dashboards) returned _
+  }
+
   // The time names its zone, so UTC will do if the machine's own is unknown.
   local = zone.local(system.time_zone()) catch _ { zone.Zone.new_utc() }
   as_of = local.format("%Y-%m-%d %H:%M:%S %Z", app.now)
-  for station in Station.all {
-    io.save(
-      notice_path(folder, station),
-      notices.text(station, app.plan, app.forecast.notice_entries, as_of),
-    )
+  for station in Station.all { save_notice(folder, app, station, as_of) }
+}
+
+fn save_notice(folder: Path, app: App, station: Station, as_of: Str) {
+  claim before io.save(_, contents, _) {
+    contents.ends_with(notices.lists_for(station, app.plan, app.forecast.notice_entries))
   }
+
+  claim if succeeds { io.save returned _ }
+
+  notice = notices.text(station, app.plan, app.forecast.notice_entries, as_of)
+  io.save(notice_path(folder, station), notice)
 }
 
 // A notice that can't be read is no use to its station, so it needs saving too.

@@ -100,6 +100,7 @@ pub fn parse_ruling(plan: Plan, line: Str) -> Ruling {
 // Returns the log with one more line. An editor may have left its last line without an ending.
 pub fn with_ruling(log: [u8], plan: Plan, ruling: Ruling, now: Moment) -> List<u8> {
   claim result.starts_with(log)
+  claim result.ends_with(" {plan.cars[ruling.slot].id} {ruling.decision.name}\n")
 
   ending = if log.is_empty() or log.ends_with("\n") { "" } else { "\n" }
   var longer = copy log

@@ -57,11 +57,19 @@ fn carry_out(path: Path, edit app: App, edit screen: Screen, request: Request) {
 }
 
 fn save_notices(path: Path, app: App) -> Outcome {
+  claim if result is :done(_) { folder.save_notices returned _ }
+
   folder.save_notices(path, app) catch e { return :failed("Not saved: {e}") }
   :done("Saved notice-seats.txt and notice-dashboards.txt.")
 }
 
 fn decide(path: Path, app: App, ruling: Ruling) -> Outcome {
+  claim before folder.save_ruling(_, _, saved, _) {
+    saved == ruling and app.floor.is_owed(saved.slot)
+  }
+
+  claim if result is :done(_) { folder.save_ruling returned _ }
+
   car = app.car_name(ruling.slot)
   if not app.floor.is_owed(ruling.slot) { return :failed("{car} is already built or canceled.") }
   folder.save_ruling(path, app.plan, ruling, app.now) catch e { return :failed("Not saved: {e}") }

@@ -8,6 +8,9 @@ pub data Car { id: Text, seats: Text, dashboard: Text }
 Car is csv.Csv { id as "car" }
 
 pub type Plan { pub readonly cars: List<Car>, slots: Map<Text, Slot> }
+  // A log names a car by its id, which leads to that car and no other.
+  claim every slot, car in @cars { @slots.get(car.id) == slot }
+  claim every id, slot in @slots { slot < @cars.size and @cars[slot].id == id }
 
 pub type PlanError = no_cars | bad_id(Slot) | bad_part(Slot) | repeated(first: Slot, again: Slot)
 
@@ -44,7 +47,14 @@ pub fn Plan.parse(text: Str) -> Plan {
   Plan { cars, slots }
 }
 
-pub fn Plan.slot_of(self, id: Str) -> Slot? { @slots.get(id) }
+pub fn Plan.slot_of(self, id: Str) -> Slot? {
+  claim if result is some(slot) { slot < @cars.size and @cars[slot].id == id }
+  claim every slot, car in @cars {
+    if car.id == id { result == slot }
+  }
+
+  @slots.get(id)
+}
 
 // A line break in a cell could pass for another entry in a notice.
 fn is_plain_text(cell: Str) -> Bool {
