@@ -102,6 +102,7 @@ pub fn misplaced(painted: [Slot]) -> List<Misplaced> {
   }
 
   claim rest_are_in_order(painted, painted.size, result)
+  claim every car in result { painted.has(car.slot) }
 
   run = longest_run(painted)
   var cars = List<Misplaced>(), kept_count: Size = 0
@@ -121,6 +122,19 @@ pub fn misplaced(painted: [Slot]) -> List<Misplaced> {
   }
 
   cars
+}
+
+// If all the cars but the one at `odd` are in planned order, no more than one is blamed.
+pub proof fn one_late_car_counts_as_one(painted: [Slot], odd: Size) {
+  require odd < painted.size
+  require every j in 0..painted.size {
+    every i in 0..j { i == odd or j == odd or painted[i] < painted[j] }
+  }
+
+  claim misplaced(painted).size <= 1
+
+  others = range_list(0, painted.size - 1).map(at => if at < odd { at } else { at + 1 })
+  prove is_in_order(painted, others)
 }
 
 spec fn is_blamed(cars: [Misplaced], slot: Slot) -> Bool {

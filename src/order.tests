@@ -28,3 +28,19 @@ test "it blames as few cars as a full search does" (keys: [u8; 10]) {
   expect blamed.size == fewest_by_search(painted, -1)
   expect painted.filter(slot => not blamed.has(slot)).is_sorted()
 }
+
+test "on a tie, the car that was painted first keeps its place" (keys: [u8; 10]) {
+  painted = List.filled_by(10, at => Size(at)).sorted_by(slot => keys[slot])
+  var expected = List<Misplaced>(), kept = -1
+  for at, slot in painted {
+    if slot < kept {
+      expected.push(late(slot))
+    } else if fewest_by_search(painted[at + 1..], slot) == fewest_by_search(painted[at..], kept) {
+      kept = slot
+    } else {
+      expected.push(early(slot))
+    }
+  }
+
+  expect misplaced(painted) == expected
+}
