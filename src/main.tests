@@ -61,6 +61,19 @@ test "scans are followed as they're written" with scenarios {
   })
 }
 
+test "a hold ends when its time runs out, with no new scan or key" with scenarios {
+  with_plan(() => {
+    now = Clock.now()
+    write_file("shift/scans.log", "{now} K1 line\n{now} K2 repair\n{now} K3 lane 1\n")
+    monitor = start_command("shift --takt 40s --travel 20s", has_terminal: true)
+    expect shows(monitor, "HOLD for 2 (K2)")
+    scenarios.wait(15s)
+    expect screen(monitor).contains("HOLD for 2 (K2)")
+    scenarios.wait(7s)
+    expect screen(monitor).contains("RELEASE LANE 1: 3 (K3), which skips 1 lost slot")
+  })
+}
+
 const three_skipped = "2027-01-07T06:00:00Z K4 line\n"
 
 // The decisions that are saved, without their times.

@@ -13,6 +13,7 @@ type Desk {
   screen: Screen = Screen {},
   session: ui.Session = ui.Session.new((80, 24)),
   scans: Text = "",
+  decisions: Text = "",
   now: Moment = start,
 }
 
@@ -180,4 +181,83 @@ test "Tab moves to the lanes if they don't all fit, so that they can be scrolled
   desk.scan("K3 line")
   expect not desk.press(down).contains("Lane 7") and desk.screen.cursor.slot == 1
   expect desk.press("\t{down}").contains("Lane 7")
+}
+
+// Takes a decision such as "K1 cancel".
+fn Desk.decide(edit self, decision: Str) {
+  @decisions.add("{time.format(@now)} {decision}\n")
+  @app.read_decisions(@decisions)
+}
+
+test "a canceled body is marked, and the banner says to take it out" {
+  var desk = desk_after("K1 lane 1, K2 lane 2")
+  desk.decide("K2 cancel")
+  text = desk.text()
+  expect text.contains("TAKE OUT OF LANE 2: 2 (K2) is canceled") and text.contains("◀ Lane 2 │ 2x")
+}
+
+test "a gap that the lanes have lost says why" {
+  (scans, row) = each(
+    ("K3 lane 1, K1 lane 1", "1 K1 in lane 1 0:00 LOST: stuck behind 3"),
+    ("K1 out, K2 lane 1, K3 lane 2", "1 K1 taken out 0:00 LOST: every lane has a later car"),
+    (
+      "K2 paint, K3 paint, K4 paint, K5 paint",
+      "1 K1 not painted 0:00 LOST: the lanes will fill first",
+    ),
+  )
+
+  var desk = desk_after(scans)
+  expect desk.text().contains(row)
+}
+
+test "the plan isn't complete while a car is skipped" {
+  var desk = Desk {}
+  for number in 2..=12 { desk.scan("K{number} line") }
+  desk.decide("K1 skip")
+  expect not desk.text().contains("Plan complete")
+  desk.decide("K1 cancel")
+  expect desk.text().contains("Built 11 of 12 Plan complete")
+}
+
+test "a scan from the future is pointed out, and counts as now" {
+  var desk = desk_after("K1 line")
+  desk.now -= 10m
+  expect desk.text().contains("Next slot 1:00 Last scan 10:00 ahead")
+}
+
+// There are few enough cars that every row fits on the screen.
+test "the screen only offers a car that it draws in front, and lists each skipped car once" (
+  moves: List<(u8, u8)>,
+) {
+  events = ["paint", "repair", "lane 1", "lane 2", "lane 1", "lane 2", "line", "skip", "cancel"]
+  history = moves.map(((car, event)) => (Int(car) % 7 + 1, events[event % events.size]))
+  var desk = Desk {}
+  for (number, event) in history {
+    if event is "skip" | "cancel" {
+      desk.decide("K{number} {event}")
+    } else {
+      desk.scan("K{number} {event}")
+    }
+  }
+
+  text = desk.text()
+  unmarked = text.replace("*", "").replace("x ", " ")
+  for number in 1..=7 {
+    for lane in 1..=2 {
+      expect text.contains("LANE {lane}: {number} (")
+        == unmarked.contains("◀ Lane {lane} │ {number} ")
+    }
+
+    rows = text.lines().filter(line => line.starts_with("{number} K{number} "))
+    is_passed = history.any(((other, event)) => other > number and event == "line")
+    if history.has((number, "line")) or history.has((number, "cancel")) {
+      expect rows.is_empty()
+    } else if history.has((number, "skip")) {
+      expect rows.size == 1 and rows[0].ends_with("skipped, acknowledged")
+    } else if is_passed {
+      expect rows.size == 1 and rows[0].ends_with("SKIPPED, not acknowledged")
+    } else {
+      expect rows.size <= 1 and not rows.any(row => row.contains("acknowledged"))
+    }
+  }
 }
