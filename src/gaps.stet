@@ -53,7 +53,7 @@ pub fn find(floor: Floor, plant: Plant, now: Moment) -> List<Gap> {
 
   arriving_first = later_cars_arriving_first(floor)
   latest_in_lanes = floor.lanes.flat_map(bodies => bodies.filter(body => floor.is_owed(body))).max()
-  returning = floor.conveyor.filter(body => floor.is_skipped(body))
+  returning = Returning.new(floor)
 
   var gaps = List<Gap>(), open_ahead: Size = 0
   for slot in floor.line_at..floor.cars.size {
@@ -127,30 +127,105 @@ pub fn lost(gaps: [Gap]) -> Set<Slot> {
   Set.of(gaps.filter(gap => gap.loss is not none).map(gap => gap.slot))
 }
 
+// The skipped cars that are on their way back, found once so that each gap needn't look for them.
+data Returning {
+  lanes: List<List<Slot>>,  // each lane, as far back as its last skipped car
+  conveyor: List<Slot>,
+  conveyor_as_planned: List<Slot>,
+}
+
+spec fn Returning.describes(self, floor: Floor) -> Bool {
+  @conveyor == floor.conveyor.filter(body => rules.is_skipped(floor, body))
+    and @conveyor_as_planned == @conveyor.sorted()
+    and every slot: Slot {
+      @lanes.sum(bodies => rules.skipped_in_reach(floor, bodies, slot))
+        == floor.lanes.sum(bodies => rules.skipped_in_reach(floor, bodies, slot))
+    }
+}
+
+fn Returning.new(floor: Floor) -> Returning {
+  claim result.describes(floor)
+
+  var lanes = List<List<Slot>>()
+  for lane, bodies in floor.lanes {
+    invariant every slot: Slot {
+      lanes.sum(each => rules.skipped_in_reach(floor, each, slot))
+        == floor.lanes[..lane].sum(each => rules.skipped_in_reach(floor, each, slot))
+    }
+
+    end = if bodies.find_last_where(body => floor.is_skipped(body)) is some(at) {
+      at + 1
+    } else {
+      0
+    }
+
+    prove every slot: Slot {
+      rules.skipped_in_reach(floor, bodies[..end], slot)
+        == rules.skipped_in_reach(floor, bodies, slot)
+    } by {
+      rear_adds_nothing(floor, bodies, end, slot)
+    }
+
+    lanes.push(bodies[..end])
+  }
+
+  conveyor = floor.conveyor.filter(body => floor.is_skipped(body))
+  Returning { lanes, conveyor_as_planned: conveyor.sorted(), conveyor }
+}
+
+proof fn rear_adds_nothing(floor: Floor, bodies: [Slot], end: Int, slot: Slot) {
+  require 0 <= end <= bodies.size,
+    every at in end..bodies.size { not rules.is_skipped(floor, bodies[at]) }
+  claim rules.skipped_in_reach(floor, bodies[..end], slot)
+    == rules.skipped_in_reach(floor, bodies, slot)
+
+  reach =
+    bodies.find_where(body => body == slot or rules.waits_for(floor, body, slot)) else bodies.size
+  if reach >= end {
+    prove bodies[..reach] == bodies[..end] + bodies[end..reach]
+    prove bodies[end..reach].count(body => rules.is_skipped(floor, body)) == 0
+  }
+}
+
 // How many cars the line can build before `slot`. A skipped car takes a takt like any other, so it
-// counts if it can go first without stopping the line. `returning` has those on the conveyor.
+// counts if it can go first without stopping the line.
 fn builds_before(
   floor: Floor,
   plant: Plant,
   now: Moment,
   slot: Slot,
   open_ahead: Size,
-  returning: [Slot],
+  returning: Returning,
 ) -> Size {
-  proved require slot < floor.cars.size and floor.is_open(slot)
+  proved require slot < floor.cars.size and floor.is_open(slot) and returning.describes(floor)
   spec ready = open_ahead + floor.lanes.sum(bodies => rules.skipped_in_reach(floor, bodies, slot))
-  claim result == rules.with_returning(floor, plant, now, slot, ready, returning)
+  claim result == rules.with_returning(floor, plant, now, slot, ready, returning.conveyor)
 
   var builds: Size = open_ahead
-  for lane, bodies in floor.lanes {
+  for lane, bodies in returning.lanes {
     invariant builds
-      == open_ahead + floor.lanes[..lane].sum(each => rules.skipped_in_reach(floor, each, slot))
+      == open_ahead + returning.lanes[..lane].sum(each => rules.skipped_in_reach(floor, each, slot))
 
     builds += skipped_at_front(floor, bodies, slot)
   }
 
-  for done, body in returning {
-    invariant builds == rules.with_returning(floor, plant, now, slot, ready, returning[..done])
+  // All but the nearest gaps leave time for any body to arrive.
+  if countdown(floor, plant, builds, now) >= plant.travel {
+    proof all_return_in_time(floor, plant, now, slot, builds, returning.conveyor)
+    earlier = returning.conveyor_as_planned.partition_point(body => body <= slot)
+    proof count_above(returning.conveyor_as_planned, slot, earlier)
+    prove is_permutation(returning.conveyor_as_planned, returning.conveyor)
+    prove returning.conveyor_as_planned.count(body => body > slot)
+        == returning.conveyor.count(body => body > slot) by {
+      permutation_filter(returning.conveyor_as_planned, returning.conveyor, body => body > slot)
+    }
+
+    return builds + earlier
+  }
+
+  for done, body in returning.conveyor {
+    invariant builds
+      == rules.with_returning(floor, plant, now, slot, ready, returning.conveyor[..done])
 
     if body > slot { continue }
     wait = time_to_arrive(floor.cars[body].place, plant, now)
@@ -158,6 +233,26 @@ fn builds_before(
   }
 
   builds
+}
+
+proof fn all_return_in_time(
+  floor: Floor,
+  plant: Plant,
+  now: Moment,
+  slot: Slot,
+  builds: Size,
+  bodies: [Slot],
+) {
+  require rules.takt_in(floor, plant, now, builds) >= plant.travel.micros()
+  claim rules.with_returning(floor, plant, now, slot, builds, bodies)
+    == builds + bodies.size - bodies.count(body => body > slot)
+
+  if bodies.size > 0 {
+    all_return_in_time(floor, plant, now, slot, builds, bodies[..bodies.size - 1])
+    before = rules.with_returning(floor, plant, now, slot, builds, bodies[..bodies.size - 1])
+    prove before >= builds
+    prove rules.takt_in(floor, plant, now, before) >= plant.travel.micros()
+  }
 }
 
 // How many skipped cars can leave this lane before `slot` is built.

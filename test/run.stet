@@ -63,6 +63,13 @@ fn main() {
 
   io.append_lines("shift/scans.log", "{stamp} K1 lane 3\n")
   wait_for(terminal, edit screen, "RELEASE LANE 3: 1 (K1)")
+
+  // This skips half of the conveyor, and leaves a gap for each body in the other half.
+  io.append_lines(
+    "shift/scans.log",
+    "{stamp} K{car_count * 3 / 4} line\n{stamp} K{car_count} lane 1\n",
+  )
+  wait_for(terminal, edit screen, "Gaps: 24999, skipped: 25000")
   terminal.add("q".bytes)
 
   // Read to the end, since it can't end while the terminal's buffer is full.
