@@ -178,13 +178,6 @@ proof fn rear_adds_nothing(floor: Floor, bodies: [Slot], end: Int, slot: Slot) {
     every at in end..bodies.size { not rules.is_skipped(floor, bodies[at]) }
   claim rules.skipped_in_reach(floor, bodies[..end], slot)
     == rules.skipped_in_reach(floor, bodies, slot)
-
-  reach =
-    bodies.find_where(body => body == slot or rules.waits_for(floor, body, slot)) else bodies.size
-  if reach >= end {
-    prove bodies[..reach] == bodies[..end] + bodies[end..reach]
-    prove bodies[end..reach].count(body => rules.is_skipped(floor, body)) == 0
-  }
 }
 
 // How many cars the line can build before `slot`. A skipped car takes a takt like any other, so it
@@ -215,10 +208,6 @@ fn builds_before(
     earlier = returning.conveyor_as_planned.partition_point(body => body <= slot)
     proof count_above(returning.conveyor_as_planned, slot, earlier)
     prove is_permutation(returning.conveyor_as_planned, returning.conveyor)
-    prove returning.conveyor_as_planned.count(body => body > slot)
-        == returning.conveyor.count(body => body > slot) by {
-      permutation_filter(returning.conveyor_as_planned, returning.conveyor, body => body > slot)
-    }
 
     return builds + earlier
   }
@@ -249,9 +238,6 @@ proof fn all_return_in_time(
 
   if bodies.size > 0 {
     all_return_in_time(floor, plant, now, slot, builds, bodies[..bodies.size - 1])
-    before = rules.with_returning(floor, plant, now, slot, builds, bodies[..bodies.size - 1])
-    prove before >= builds
-    prove rules.takt_in(floor, plant, now, before) >= plant.travel.micros()
   }
 }
 
@@ -265,8 +251,6 @@ fn skipped_at_front(floor: Floor, bodies: [Slot], slot: Slot) -> Size {
     invariant every i in 0..at {
       bodies[i] != slot and not rules.waits_for(floor, bodies[i], slot)
     }
-
-    invariant count == bodies[..at].count(each => rules.is_skipped(floor, each))
 
     if body >= slot and floor.is_owed(body) { break }
     if floor.is_skipped(body) { count += 1 }
@@ -320,7 +304,6 @@ fn later_cars_arriving_first(floor: Floor) -> List<Size> {
   var counts = List.filled(floor.cars.size, Size(0))
   var ahead = List<Slot>()  // in planned order
   for done, slot in floor.conveyor {
-    invariant counts.size == floor.cars.size
     invariant is_rising(ahead)
     invariant every other: Slot {
       ahead.count(body => body > other)
@@ -334,23 +317,16 @@ fn later_cars_arriving_first(floor: Floor) -> List<Size> {
 
     at = ahead.partition_point(body => body < slot)
     proof count_above(ahead, slot, at)
-    prove rules.in_front(floor.conveyor, slot) == floor.conveyor[..done]
     counts[slot] = ahead.size - at
     if floor.is_owed(slot) { ahead.insert(at, slot) }
   }
 
   for slot in floor.line_at..floor.cars.size {
     invariant counts.size == floor.cars.size
-    invariant every other in floor.line_at..floor.cars.size {
-      if other < slot or floor.cars[other].place is :conveyor(_) {
-        counts[other] == rules.later_in_front(floor, floor.conveyor, other)
-      }
-    }
 
     if floor.cars[slot].place is not :conveyor(_) {
       at = ahead.partition_point(body => body < slot)
       proof count_above(ahead, slot, at)
-      prove rules.in_front(floor.conveyor, slot) == floor.conveyor
       counts[slot] = ahead.size - at
     }
   }
@@ -388,7 +364,6 @@ fn lane_loss(floor: Floor, plant: Plant, slot: Slot, arriving_first: Size) -> Lo
 
   var clear_lanes = 0, room = 0
   for lane, bodies in floor.lanes {
-    invariant clear_lanes >= 0
     invariant (clear_lanes == 0)
       == every i in 0..lane { rules.has_later(floor, floor.lanes[i], slot) }
     invariant room + clear_lanes * plant.depth

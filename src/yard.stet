@@ -52,8 +52,6 @@ pub proof fn cut_off_is_beyond_repair(
     bodies.size == 0 or bodies[0] != slot
   }
 
-  more_come_behind(floor, floor.conveyor, painted_next, slot)
-  prove is_trapped(floor, depth, slot, first)
   moves_keep_it_trapped(floor, depth, slot, first, moves)
 }
 
@@ -79,16 +77,6 @@ spec fn is_trapped(floor: Floor, depth: Int, slot: Slot, yard: Yard) -> Bool {
       or total_room(floor, depth, slot, yard) < later_in_front(floor, yard.conveyor, slot) + depth)
 }
 
-proof fn more_come_behind(floor: Floor, bodies: [Slot], more: [Slot], slot: Slot) {
-  claim later_in_front(floor, bodies + more, slot) >= later_in_front(floor, bodies, slot)
-
-  if bodies.has(slot) {
-    prove in_front(bodies + more, slot) == in_front(bodies, slot)
-  } else {
-    prove in_front(bodies + more, slot) == in_front(bodies, slot) + in_front(more, slot)
-  }
-}
-
 proof fn moves_keep_it_trapped(floor: Floor, depth: Int, slot: Slot, yard: Yard, moves: [Move]) {
   require is_trapped(floor, depth, slot, yard)
   claim is_trapped(floor, depth, slot, after_moves(floor, depth, slot, yard, moves))
@@ -104,7 +92,6 @@ proof fn moves_keep_it_trapped(floor: Floor, depth: Int, slot: Slot, yard: Yard,
   }
 }
 
-// Each later car that leaves the conveyor uses up one place.
 proof fn filling_keeps_it_trapped(floor: Floor, depth: Int, slot: Slot, yard: Yard, lane: Lane) {
   require is_trapped(floor, depth, slot, yard)
 
@@ -114,22 +101,15 @@ proof fn filling_keeps_it_trapped(floor: Floor, depth: Int, slot: Slot, yard: Ya
   if lane < yard.lanes.size and yard.lanes[lane].size < depth and yard.conveyor.size > 0 {
     bodies = yard.lanes[lane]
     body = yard.conveyor[0]
-    used = Int(waits_for(floor, body, slot))
-    prove room(floor, depth, bodies + [body], slot) <= room(floor, depth, bodies, slot) - used
-    prove total_room(floor, depth, slot, after) <= total_room(floor, depth, slot, yard) - used
-    prove if has_later(floor, bodies, slot) { has_later(floor, bodies + [body], slot) }
+
+    // Each later car that leaves the conveyor uses up one place, and no other body makes room.
+    prove room(floor, depth, bodies + [body], slot)
+      <= room(floor, depth, bodies, slot) - Int(waits_for(floor, body, slot))
+
     if body == slot {
-      prove later_in_front(floor, yard.conveyor, slot) == 0
-      prove room(floor, depth, bodies, slot) <= total_room(floor, depth, slot, yard)
       prove has_later(floor, bodies, slot)
     } else {
       prove in_front(yard.conveyor, slot) == [body] + in_front(after.conveyor, slot)
-      prove later_in_front(floor, yard.conveyor, slot)
-        == later_in_front(floor, after.conveyor, slot) + used
-    }
-
-    prove if (bodies + [body]).has(slot) {
-      in_front(bodies + [body], slot) == in_front(bodies, slot)
     }
 
     prove is_blocked(floor, bodies + [body], slot)
@@ -147,11 +127,6 @@ proof fn releasing_keeps_it_trapped(floor: Floor, depth: Int, slot: Slot, yard: 
       and yard.lanes[lane].size > 0
       and not waits_for(floor, yard.lanes[lane][0], slot) {
     bodies = yard.lanes[lane]
-    prove bodies[0] != slot
-    prove in_front(bodies, slot) == [bodies[0]] + in_front(bodies[1..], slot)
-    prove is_blocked(floor, bodies[1..], slot)
-    prove has_later(floor, bodies[1..], slot) == has_later(floor, bodies, slot)
     prove room(floor, depth, bodies[1..], slot) == room(floor, depth, bodies, slot)
-    prove total_room(floor, depth, slot, after) == total_room(floor, depth, slot, yard)
   }
 }
