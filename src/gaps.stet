@@ -2,6 +2,8 @@
 //
 // A gap is repaired if its body reaches the line on time, and ahead of every later car. Each gap is
 // judged by itself, supposing that bodies are sent to the lanes that suit it best.
+part gap_lemmas
+
 import ./floor { Floor, Place }
 import ./gap_rules as rules
 import ./plan { Slot }
@@ -173,13 +175,6 @@ fn Returning.new(floor: Floor) -> Returning {
   Returning { lanes, conveyor_as_planned: conveyor.sorted(), conveyor }
 }
 
-proof fn rear_adds_nothing(floor: Floor, bodies: [Slot], end: Int, slot: Slot) {
-  require 0 <= end <= bodies.size,
-    every at in end..bodies.size { not rules.is_skipped(floor, bodies[at]) }
-  claim rules.skipped_in_reach(floor, bodies[..end], slot)
-    == rules.skipped_in_reach(floor, bodies, slot)
-}
-
 // How many cars the line can build before `slot`. A skipped car takes a takt like any other, so it
 // counts if it can go first without stopping the line.
 fn builds_before(
@@ -222,23 +217,6 @@ fn builds_before(
   }
 
   builds
-}
-
-proof fn all_return_in_time(
-  floor: Floor,
-  plant: Plant,
-  now: Moment,
-  slot: Slot,
-  builds: Size,
-  bodies: [Slot],
-) {
-  require rules.takt_in(floor, plant, now, builds) >= plant.travel.micros()
-  claim rules.with_returning(floor, plant, now, slot, builds, bodies)
-    == builds + bodies.size - bodies.count(body => body > slot)
-
-  if bodies.size > 0 {
-    all_return_in_time(floor, plant, now, slot, builds, bodies[..bodies.size - 1])
-  }
 }
 
 // How many skipped cars can leave this lane before `slot` is built.
@@ -340,27 +318,18 @@ spec fn is_rising(slots: [Slot]) -> Bool {
   }
 }
 
-proof fn count_above(slots: [Slot], slot: Slot, at: Int) {
-  require 0 <= at <= slots.size, every i, body in slots { (body > slot) == (i >= at) }
-  claim slots.count(body => body > slot) == slots.size - at
-
-  if slots.size > 0 {
-    count_above(slots[..slots.size - 1], slot, min(at, slots.size - 1))
-  }
-}
-
 // A missing body needs one lane with no later car in it. The later cars that arrive first have to
 // fit in the others, from which nothing can leave once a later car is at the front.
 fn lane_loss(floor: Floor, plant: Plant, slot: Slot, arriving_first: Size) -> Loss? {
-  claim result
-    == if rules.has_no_clear_lane(floor, slot) {
-      some(Loss.no_clear_lane)
-    } else if floor.lanes.sum(bodies => rules.room(floor, plant.depth, bodies, slot))
-        < arriving_first + plant.depth {
-          some(Loss.no_room)
-        } else {
-          none
-        }
+  spec total_room = floor.lanes.sum(bodies => rules.room(floor, plant.depth, bodies, slot))
+  claim (result is some(:no_clear_lane)) == rules.has_no_clear_lane(floor, slot)
+  claim if result is not some(:no_clear_lane) {
+    if total_room < arriving_first + plant.depth {
+      result is some(:no_room)
+    } else {
+      result is none
+    }
+  }
 
   var clear_lanes = 0, room = 0
   for lane, bodies in floor.lanes {
