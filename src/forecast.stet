@@ -17,6 +17,12 @@ pub fn Forecast.new(floor: Floor, plant: Plant, now: Moment) -> Forecast {
     advice.is_front(floor, lane, slot) and floor.cars[slot].place == :lane(lane)
   }
 
+  claim if result.advice is :release(_, slot) | :take_out(_, slot) {
+    floor.cars[slot].is_canceled == (result.advice is :take_out(_, _))
+  }
+
+  claim (result.advice is :lanes_empty) == every bodies in floor.lanes { bodies.is_empty() }
+
   // A release only passes slots that are lost, and the line is never held for one of those.
   claim if result.advice is :release(_, slot) {
     every earlier in 0..slot {

@@ -97,7 +97,8 @@ pub fn text(station: Station, plan: Plan, listed: [Entry], as_of: Str) -> Text {
 
 // Whether the notice that a station has, if any, says all that a new one would.
 pub fn is_current(saved: [u8], station: Station, plan: Plan, listed: [Entry]) -> Bool {
-  claim if result and not listed.is_empty() { saved.ends_with(lists_for(station, plan, listed)) }
+  spec has_lists = saved.ends_with(lists_for(station, plan, listed))
+  claim result == (has_lists or (saved.is_empty() and listed.is_empty()))
 
   if saved.is_empty() {
     listed.is_empty()
