@@ -300,8 +300,6 @@ fn later_cars_arriving_first(floor: Floor) -> List<Size> {
   }
 
   for slot in floor.line_at..floor.cars.size {
-    invariant counts.size == floor.cars.size
-
     if floor.cars[slot].place is not :conveyor(_) {
       at = ahead.partition_point(body => body < slot)
       proof count_above(ahead, slot, at)

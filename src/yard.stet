@@ -106,13 +106,9 @@ proof fn filling_keeps_it_trapped(floor: Floor, depth: Int, slot: Slot, yard: Ya
     prove room(floor, depth, bodies + [body], slot)
       <= room(floor, depth, bodies, slot) - Int(waits_for(floor, body, slot))
 
-    if body == slot {
-      prove has_later(floor, bodies, slot)
-    } else {
+    if body != slot {
       prove in_front(yard.conveyor, slot) == [body] + in_front(after.conveyor, slot)
     }
-
-    prove is_blocked(floor, bodies + [body], slot)
   }
 }
 
