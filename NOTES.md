@@ -47,6 +47,7 @@
 - A canceled body at the front of a lane is recommended first, to be taken out (`out`). If it's
   scanned at the line anyway, it counts as built.
 - Only a car on the watch list can be skipped or canceled from the screen.
+- A decision that can't get its turn at decisions.log within 2 s isn't saved, and the screen says so.
 - A notice includes skips that nobody has acknowledged, and marks them. It has the local time, or UTC
   if the machine's zone is unknown.
 - While a log can't be read, the screen says that it's out of date, and nothing can be saved.

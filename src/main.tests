@@ -1,4 +1,5 @@
 // These tests run the real main on a simulated machine, where waiting takes no time.
+import sim
 import extra/tui
 import server/scenarios {
   HostProcess, becomes_true, read_file, run_command, start_command, write_file,
@@ -104,6 +105,9 @@ test "two planners who decide at the same time see each other's decisions" with 
     first.type_text("c")
     second.type_text("\x1b[Bc")
     expect shows(first, "Cancel 1 (K1)?") and shows(second, "Cancel 2 (K2)?")
+
+    // A monitor that's suspended for seconds gives up its turn at the file, and says "Not saved".
+    sim.set_max_delay(50ms)
     simulate(only: [], () => {
       first.type_text("y")
       second.type_text("y")
