@@ -75,6 +75,20 @@ test "a hold ends when its time runs out, with no new scan or key" with scenario
   })
 }
 
+test "a hold ends even if the slots before it are lost" with scenarios {
+  with_plan(() => {
+    now = Clock.now()
+    scans = "{now} K1 line\n{now} K2 repair\n{now} K3 out\n{now} K4 lane 1\n"
+    write_file("shift/scans.log", scans)
+    monitor = start_command("shift --takt 10s --travel 5s", has_terminal: true)
+    expect shows(monitor, "HOLD for 2 (K2)")
+    scenarios.wait(12s)
+    expect screen(monitor).contains("HOLD for 3 (K3)")
+    scenarios.wait(5s)
+    expect screen(monitor).contains("RELEASE LANE 1: 4 (K4), which skips 2 lost slots")
+  })
+}
+
 const three_skipped = "2027-01-07T06:00:00Z K4 line\n"
 
 // The decisions that are saved, without their times.
