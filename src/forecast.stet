@@ -34,6 +34,14 @@ pub fn Forecast.new(floor: Floor, plant: Plant, now: Moment) -> Forecast {
     has_gap(floor, slot) and not is_lost(floor, plant, now, slot)
   }
 
+  // Unless that body or an earlier one is on its way, a hold ends once there's no time left to
+  // travel to its slot, even allowing a takt for every slot up to it.
+  claim if result.advice is :hold(slot) and floor.last_build is some(last) {
+    (any body in floor.conveyor { body <= slot and floor.is_owed(body) })
+      or (now - last).micros() + plant.travel.micros()
+        <= plant.takt.micros() * (slot - floor.line_at + 1)
+  }
+
   // The watch list has every skipped car and every gap, once each, and nothing else.
   claim every slot in 0..floor.cars.size {
     if floor.is_skipped(slot) { result.watch_list.has(Watched { slot }) }
