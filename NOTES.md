@@ -42,8 +42,9 @@
   earlier slot that isn't skipped or canceled. It adds one for an earlier skipped car too, if that can
   be built first: it's in a lane with only earlier or canceled cars in front of it, or it's on the
   conveyor and will arrive before the line runs out of earlier cars. A body in a lane counts as arrived.
-- While the line is overdue, the later countdowns stand still. Before the first `line` scan they all
-  do, and no gap is lost for lack of time.
+- While the line is overdue, the later countdowns stand still. But a gap's runs on if the lanes can only
+  offer later cars and only later ones are on the conveyor, since the line is then waiting for that gap.
+- Before the first `line` scan all countdowns stand still, and no gap is lost for lack of time.
 - A canceled body at the front of a lane is recommended first, to be taken out (`out`). If it's
   scanned at the line anyway, it counts as built.
 - Only a car on the watch list can be skipped or canceled from the screen.

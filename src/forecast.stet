@@ -1,7 +1,7 @@
 // What the monitor makes of one floor, at one time.
 import ./advice { Advice }
 import ./floor { Floor }
-import ./gap_rules { has_gap, is_lost }
+import ./gap_rules { has_gap, is_lost, stops_line }
 import ./gaps { Gap }
 import ./notices
 import ./plan { Slot }
@@ -40,6 +40,10 @@ pub fn Forecast.new(floor: Floor, plant: Plant, now: Moment) -> Forecast {
     (any body in floor.conveyor { body <= slot and floor.is_owed(body) })
       or (now - last).micros() + plant.travel.micros()
         <= plant.takt.micros() * (slot - floor.line_at + 1)
+  } by {
+    if result.advice is :hold(slot) and floor.last_build is some(last) and stops_line(floor, slot) {
+      gaps.a_stop_uses_up_time(floor, plant, now, slot, last)
+    }
   }
 
   // The watch list has every skipped car and every gap, once each, and nothing else.

@@ -33,3 +33,41 @@ proof fn count_above(slots: [Slot], slot: Slot, at: Int) {
     count_above(slots[..slots.size - 1], slot, min(at, slots.size - 1))
   }
 }
+
+// A gap that stops the line has one takt for each slot up to it, from the last build.
+pub proof fn a_stop_uses_up_time(
+  floor: Floor,
+  plant: Plant,
+  now: Moment,
+  slot: Slot,
+  last: Moment,
+) {
+  require rules.has_gap(floor, slot) and rules.stops_line(floor, slot)
+  require floor.last_build == last
+  claim (now - last).micros() + rules.due_in(floor, plant, now, slot)
+    <= plant.takt.micros() * (slot - floor.line_at + 1)
+
+  builds = rules.open_before(floor, slot)
+  returning = floor.conveyor.filter(body => rules.is_skipped(floor, body))
+  prove every bodies in floor.lanes { rules.skipped_in_reach(floor, bodies, slot) == 0 }
+  prove floor.lanes.sum(bodies => rules.skipped_in_reach(floor, bodies, slot)) == 0
+  none_return(floor, plant, now, slot, builds, returning)
+  prove 0 <= builds <= slot - floor.line_at
+  prove plant.takt.micros() * builds <= plant.takt.micros() * (slot - floor.line_at)
+}
+
+proof fn none_return(
+  floor: Floor,
+  plant: Plant,
+  now: Moment,
+  slot: Slot,
+  builds: Int,
+  bodies: [Slot],
+) {
+  require every body in bodies { body > slot }
+  claim rules.with_returning(floor, plant, now, slot, builds, bodies) == builds
+
+  if bodies.size > 0 {
+    none_return(floor, plant, now, slot, builds, bodies[..bodies.size - 1])
+  }
+}

@@ -113,11 +113,29 @@ pub spec fn with_returning(
   if body <= slot and is_in_time { before + 1 } else { before }
 }
 
+pub spec fn is_owed(floor: Floor, body: Slot) -> Bool {
+  body < floor.cars.size and floor.is_owed(body)
+}
+
+// Whether the lanes can only offer later cars than `slot`, and only later ones are on their way.
+pub spec fn stops_line(floor: Floor, slot: Slot) -> Bool {
+  fronts = floor.lanes.filter_map(bodies => bodies.first_where(body => is_owed(floor, body)))
+  fronts.size > 0
+    and (every body in fronts { body > slot })
+    and every body in floor.conveyor { body > slot or not is_owed(floor, body) }
+}
+
+spec fn overdue_by(floor: Floor, plant: Plant, now: Moment) -> Int {
+  max(-takt_in(floor, plant, now, 0), 0)
+}
+
 pub spec fn due_in(floor: Floor, plant: Plant, now: Moment, slot: Slot) -> Int {
   ready =
     open_before(floor, slot) + floor.lanes.sum(bodies => skipped_in_reach(floor, bodies, slot))
   returning = floor.conveyor.filter(body => is_skipped(floor, body))
-  takt_in(floor, plant, now, with_returning(floor, plant, now, slot, ready, returning))
+  builds = with_returning(floor, plant, now, slot, ready, returning)
+  waited = if builds > 0 and stops_line(floor, slot) { overdue_by(floor, plant, now) } else { 0 }
+  takt_in(floor, plant, now, builds) - waited
 }
 
 pub spec fn is_too_late(floor: Floor, plant: Plant, now: Moment, slot: Slot) -> Bool {

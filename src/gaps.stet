@@ -56,6 +56,7 @@ pub fn find(floor: Floor, plant: Plant, now: Moment) -> List<Gap> {
   arriving_first = later_cars_arriving_first(floor)
   latest_in_lanes = floor.lanes.flat_map(bodies => bodies.filter(body => floor.is_owed(body))).max()
   returning = Returning.new(floor)
+  earliest = earliest_on_offer(floor)
 
   var gaps = List<Gap>(), open_ahead: Size = 0
   for slot in floor.line_at..floor.cars.size {
@@ -73,7 +74,8 @@ pub fn find(floor: Floor, plant: Plant, now: Moment) -> List<Gap> {
     is_overtaken = arriving_first[slot] > 0 or (latest_in_lanes is some(latest) and latest > slot)
     if is_missing(floor, slot, is_overtaken) {
       builds = builds_before(floor, plant, now, slot, open_ahead, returning)
-      time_left = countdown(floor, plant, builds, now)
+      stops_line = earliest is some(car) and slot < car
+      time_left = gap_countdown(floor, plant, builds, now, stops_line)
       loss = predict_loss(floor, plant, now, slot, arriving_first[slot], time_left)
       gaps.push(Gap { slot, time_left, loss })
     }
@@ -247,6 +249,31 @@ pub fn countdown(floor: Floor, plant: Plant, builds: Size, now: Moment) -> Durat
 
   next = if floor.last_build is some(time) { plant.takt - age(time, now) } else { 0s }
   if builds == 0 { next } else { max(next, 0s) + plant.takt * builds }
+}
+
+// A gap that the line has stopped for can't wait for the line in turn, so its time runs on.
+fn gap_countdown(
+  floor: Floor,
+  plant: Plant,
+  builds: Size,
+  now: Moment,
+  stops_line: Bool,
+) -> Duration {
+  time_left = countdown(floor, plant, builds, now)
+  if builds == 0 or not stops_line { return time_left }
+  time_left + min(countdown(floor, plant, 0, now), 0s)
+}
+
+// The earliest car that's first in a lane or on the conveyor, or none if no lane has a car to
+// build.
+fn earliest_on_offer(floor: Floor) -> Slot? {
+  claim every slot: Slot {
+    (result is some(car) and slot < car) == rules.stops_line(floor, slot)
+  }
+
+  fronts = floor.lanes.filter_map(bodies => bodies.first_where(body => floor.is_owed(body)))
+  if fronts.is_empty() { return none }
+  (fronts + floor.conveyor.filter(body => floor.is_owed(body))).min()
 }
 
 fn time_to_arrive(place: Place, plant: Plant, now: Moment) -> Duration {

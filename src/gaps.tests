@@ -43,10 +43,18 @@ fn seconds_left(steps: [Step], elapsed: Duration) -> List<Int> {
   find(floor_after(steps), small, start + elapsed).map(gap => gap.time_left.seconds())
 }
 
-test "each open slot ahead adds one takt, and only the next slot can be overdue" {
+test "each open slot ahead adds one takt, and a stop only uses that up if it's for the gap" {
   steps: List<Step> = [:build(0), :enter(5, 0), :decide(2, :skip), :decide(3, :cancel)]
   expect seconds_left(steps, 10s) == [50, 110]
-  expect seconds_left(steps, 1h) == [-3540, 60]
+  expect seconds_left(steps, 1h) == [-3540, -3480]
+
+  // An earlier car is ready, or the wait will end when a body arrives.
+  expect seconds_left(steps + [:enter(1, 1)], 1h) == [60]
+  expect seconds_left(steps + [:enter(3, 1), :enter(1, 1)], 1h) == [60]
+  expect seconds_left(steps + [:paint(each(1, 4))], 1h) == [-3540, 60]
+
+  // Neither a canceled car nor a stuck one lets the line go on.
+  expect seconds_left(steps + [:paint(3), :enter(1, 0)], 1h) == [-3540, -3480]
 }
 
 test "no time passes before the line starts, or before a scan's own time" {

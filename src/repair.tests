@@ -66,6 +66,14 @@ fn Shift.arrival(self, car: Slot) -> Moment {
   }
 }
 
+// The slots before `target` go by empty if there are cars to release, but none up to it is coming.
+fn Shift.is_held_for(self, target: Slot) -> Bool {
+  lanes = @floor.lanes.map(bodies => bodies.filter(car => not @floor.cars[car].is_canceled))
+  lanes.any(bodies => not bodies.is_empty())
+    and lanes.all(bodies => bodies.is_empty() or bodies[0] > target)
+    and @floor.conveyor.all(car => car > target or @floor.cars[car].is_canceled)
+}
+
 // `due` is when the line needs its next car.
 data Yard { lanes: List<List<Slot>>, conveyor: List<Slot>, due: Moment }
 
@@ -74,7 +82,9 @@ data Yard { lanes: List<List<Slot>>, conveyor: List<Slot>, due: Moment }
 fn Shift.can_repair(self, target: Slot, supposed: [Slot]) -> Bool {
   var first = Yard { lanes: @floor.lanes, conveyor: @floor.conveyor, due: @first_takt() }
   if not (@floor.cars[target].place is :lane(_) | :conveyor(_)) { first.conveyor.push(target) }
-  for _ in supposed { first.due = takt_after(first.due) }
+  for _ in supposed {
+    first.due = if @is_held_for(target) { first.due + takt } else { takt_after(first.due) }
+  }
 
   var yards: List<Yard> = [first], seen = Set<Yard>()
   while yards.pop() is some(yard) {
