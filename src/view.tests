@@ -94,6 +94,14 @@ test "a missing body's countdown runs until its gap is lost" {
   expect text.contains("Next slot 0:15")
 }
 
+test "adding a missed line scan doesn't lose a gap" {
+  var desk = desk_after("K2 line, K3 lane 1, K4 repair, K5 lane 1")
+  desk.now = start - 60s
+  desk.scan("K1 line")
+  desk.now = start
+  expect desk.text().contains("4 K4 in repair 2:00 can be repaired")
+}
+
 test "a skipped car is listed wherever its body is, until it's built" {
   var desk = desk_after("K2 line")
   expect desk.text().contains("1 K1 not painted SKIPPED")
