@@ -204,6 +204,11 @@ pub fn Floor.scan(edit self, slot: Slot, checkpoint: Checkpoint, time: Moment) {
     @line_at == old @line_at and @last_build == old @last_build
   }
 
+  // News of a slot that the line has passed never brings the next takt forward.
+  claim if slot < old @line_at and old @last_build is some(before) {
+    @last_build is some(after) and after >= before
+  }
+
   if @cars[slot].place is :built { fail Refusal.already_built }
   if checkpoint is :lane(lane) and lane >= @lanes.size { fail Refusal.no_such_lane }
 
