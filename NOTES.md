@@ -28,7 +28,8 @@
 - A scan is believed even if earlier ones were missed, so a lane can be overfull. A body that never
   had a `paint` scan isn't in the painted order, and nor is one that's in repair or taken out.
 - If a `line` scan is missed, the body stays in its lane, and its slot shows as skipped, until someone
-  adds that scan to the log. Until then, the countdowns allow it a takt.
+  adds that scan to the log. Until then, the countdowns allow it a takt. If its time is before the last
+  build's, the next car stays due when it was.
 - A scan of a built car is ignored, as is a line that can't be understood. Both are listed. A line
   isn't read until it ends with a line break.
 - To undo a wrong `line` scan or a decision, remove its line from the log and restart. If a log is

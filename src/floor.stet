@@ -199,7 +199,9 @@ pub fn Floor.scan(edit self, slot: Slot, checkpoint: Checkpoint, time: Moment) {
 
   // Only a build moves the line, and never backward.
   claim if succeeds and checkpoint is :line {
-    @line_at == max(old @line_at, slot + 1) and @last_build == time
+    @line_at == max(old @line_at, slot + 1)
+      and @last_build
+        == if slot < old @line_at { max((old @last_build) else time, time) } else { time }
   } else {
     @line_at == old @line_at and @last_build == old @last_build
   }
@@ -235,8 +237,11 @@ pub fn Floor.scan(edit self, slot: Slot, checkpoint: Checkpoint, time: Moment) {
     }
     :line => {
       @cars[slot].place = :built
+
+      // A missed scan may be added after newer ones.
+      is_belated = slot < @line_at and @last_build is some(last) and time < last
+      if not is_belated { @last_build = time }
       @line_at = max(@line_at, slot + 1)
-      @last_build = time
     }
   }
 }
