@@ -46,3 +46,10 @@ test "a bad decision is set aside, and the rest are read" {
   expect app.bad_entries.map(entry => "{entry.file} {entry.line.number}: {entry.reason}")
     == ["decisions.log 1: it isn't skip or cancel"]
 }
+
+test "the last decision counts even if an editor left it without a line break" {
+  var app = new_app()
+  app.read_scans(log_line(:enter(0, 0)))
+  app.read_decisions("{time.format(start)} K1 cancel")
+  expect app.forecast.advice == :take_out(0, 0)
+}
