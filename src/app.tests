@@ -53,3 +53,12 @@ test "the last decision counts even if an editor left it without a line break" {
   app.read_decisions("{time.format(start)} K1 cancel")
   expect app.forecast.advice == :take_out(0, 0)
 }
+
+test "a restart finds every decision, however an editor saved the log" (steps: List<Step>) {
+  (mark, line_break) = (each("", "\u{feff}"), each("\n", "\r\n"))
+  decided = steps.filter(step => step is :decide(_, _))
+  lines = decided.map(step => copy log_line(step).trim())
+  var app = new_app()
+  app.read_decisions("{mark}{lines.join(line_break)}{line_break.repeat(each(0..3))}")
+  expect app.floor == floor_after(decided) and app.bad_entries.is_empty()
+}
