@@ -30,8 +30,8 @@
 - If a `line` scan is missed, the body stays in its lane, and its slot shows as skipped, until someone
   adds that scan to the log. Until then, the countdowns allow it a takt. If its time is before the last
   build's, the next car stays due when it was.
-- A scan of a built car is ignored, as is a line that can't be understood. Both are listed. A line
-  isn't read until it ends with a line break.
+- A scan of a built car is ignored, as is a line that can't be understood. Both are listed. A scan
+  isn't read until its line ends with a line break.
 - To undo a wrong `line` scan or a decision, remove its line from the log and restart. If a log is
   rewritten while the monitor runs, it forgets nothing, reads only the new lines and shows a warning.
 - plan.csv is read once, at the start. Each id has to be one word, and different from the others.

@@ -64,7 +64,7 @@ fn apply_scan(edit floor: Floor, plan: Plan, line: Str) -> Moment {
 }
 
 pub fn App.read_decisions(edit self, contents: [u8]) {
-  lines = @decisions.new_lines(contents)
+  lines = @decisions.new_lines(logs.with_last_line_ended(contents))
   if lines.is_empty() { return }
 
   for line in lines {

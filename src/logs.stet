@@ -97,13 +97,17 @@ pub fn parse_ruling(plan: Plan, line: Str) -> Ruling {
   Ruling { slot: entry.slot, decision }
 }
 
-// Returns the log with one more line. An editor may have left its last line without an ending.
+// The decisions are saved whole, so a last line with no ending is one that an editor left that way.
+pub fn with_last_line_ended(log: [u8]) -> List<u8> {
+  if log.is_empty() or log.ends_with("\n") { log } else { concat([log, "\n"]) }
+}
+
+// Returns the log with one more line.
 pub fn with_ruling(log: [u8], plan: Plan, ruling: Ruling, now: Moment) -> List<u8> {
   claim result.starts_with(log)
   claim result.ends_with(" {plan.cars[ruling.slot].id} {ruling.decision.name}\n")
 
-  ending = if log.is_empty() or log.ends_with("\n") { "" } else { "\n" }
-  var longer = copy log
-  longer.extend("{ending}{time.format(now)} {plan.cars[ruling.slot].id} {ruling.decision.name}\n")
+  var longer = with_last_line_ended(log)
+  longer.extend("{time.format(now)} {plan.cars[ruling.slot].id} {ruling.decision.name}\n")
   longer
 }
