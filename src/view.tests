@@ -65,6 +65,13 @@ test "nothing is forgotten when the scans are cut short" {
   expect desk.text().contains("A log was rewritten") and desk.app.floor.skipped() == [0]
 }
 
+test "a scan that's corrected in the log keeps its place in the lane" {
+  var desk = desk_after("K2 lnae 1, K1 lane 1")
+  desk.app.read_scans(desk.scans.replace("lnae", "lane"))
+  expect desk.app.floor.lanes[0] == [1, 0]
+  expect desk.text().contains("RELEASE LANE 1: 2 (K2)")
+}
+
 test "a bad scan is set aside, and the rest are read" {
   desk = desk_after("K1 line, K1 paint, K99 paint, K2 lane 3, K2 lane 2")
   expect desk.app.bad_entries.map(entry => entry.line.number) == [2, 3, 4]
