@@ -39,6 +39,29 @@ test "following the logs gives the floor that they describe, and so does a resta
   expect running == restarted
 }
 
+fn scan_log(steps: [Step]) -> Text {
+  steps.filter(step => step is not :decide(_, _)).map(log_line).join("")
+}
+
+test "whichever lines a log gains or loses, each scan counts once and in its place" (
+  choices: List<(Step, Bool)>,
+) {
+  steps = choices.map(choice => choice.0)
+  partial = scan_log(choices.filter(choice => choice.1).map(choice => choice.0))
+  var app = new_app()
+  app.read_decisions(steps.filter(step => step is :decide(_, _)).map(log_line).join(""))
+  var restarted = copy app
+  restarted.read_scans(scan_log(steps))
+
+  app.read_scans(partial)
+  for log in [scan_log(steps), partial, "", partial, scan_log(steps)] {
+    app.read_scans(log)
+    expect app.floor == floor_after(steps)
+  }
+
+  expect app == restarted
+}
+
 test "a bad decision is set aside, and the rest are read" {
   var app = new_app()
   app.read_decisions("{time.format(start)} K1 scrap\n{log_line(:decide(1, :skip))}")
