@@ -33,7 +33,8 @@
 - A scan of a built car is ignored, as is a line that can't be understood. Both are listed. A scan
   isn't read until its line ends with a line break.
 - To undo a wrong `line` scan or a decision, remove its line from the log and restart. If a log is
-  rewritten while the monitor runs, it forgets nothing, reads only the new lines and shows a warning.
+  rewritten while the monitor runs, each line counts where it now stands. A line that's gone still
+  counts where it stood, with a warning until it's put back.
 - plan.csv is read once, at the start. Each id has to be one word, and different from the others.
 - A body is missing if a later car is ahead of it, or if it's in repair or taken out. One that's in a
   lane only has a gap if it's stuck.

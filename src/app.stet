@@ -37,10 +37,22 @@ pub fn App.new(take plan: Plan, plant: Plant) -> App {
 }
 
 pub fn App.read_scans(edit self, contents: [u8]) {
-  lines = @scans.new_lines(contents)
-  if lines.is_empty() { return }
+  news = @scans.read(contents)
+  if news.lines.is_empty() { return }
 
-  for line in lines {
+  line_was_at = @floor.line_at
+  if news.starts_over {
+    @floor = @floor.without_scans()
+    @bad_entries.retain(entry => entry.file != "scans.log")
+  }
+
+  for line in news.lines {
+    invariant news.starts_over or @floor.line_at >= line_was_at
+    invariant @floor.cars.size == (old @floor).cars.size and every slot, car in (old @floor).cars {
+      @floor.cars[slot].is_acknowledged == car.is_acknowledged
+        and @floor.cars[slot].is_canceled == car.is_canceled
+    }
+
     @last_scan = apply_scan(edit @floor, @plan, line.text) catch e {
       reason = match e {
         BadLine(problem) => problem.message
@@ -50,6 +62,10 @@ pub fn App.read_scans(edit self, contents: [u8]) {
       @bad_entries.push(BadEntry { file: "scans.log", line, reason })
       continue
     }
+  }
+
+  if news.starts_over and @floor.line_at < line_was_at {
+    panic("starting over repeats every build")
   }
 
   @misplaced = order.misplaced(@floor.painted)
@@ -64,10 +80,11 @@ fn apply_scan(edit floor: Floor, plan: Plan, line: Str) -> Moment {
 }
 
 pub fn App.read_decisions(edit self, contents: [u8]) {
-  lines = @decisions.new_lines(logs.with_last_line_ended(contents))
-  if lines.is_empty() { return }
+  news = @decisions.read(logs.with_last_line_ended(contents))
+  if news.lines.is_empty() { return }
+  if news.starts_over { @bad_entries.retain(entry => entry.file != "decisions.log") }
 
-  for line in lines {
+  for line in news.lines {
     ruling = logs.parse_ruling(@plan, line.text) catch e {
       @bad_entries.push(BadEntry { file: "decisions.log", line, reason: e.message })
       continue
@@ -82,7 +99,9 @@ pub fn App.read_decisions(edit self, contents: [u8]) {
 // As in "12 (K1012)".
 pub fn App.car_name(self, slot: Slot) -> Text { "{slot_number(slot)} ({@plan.cars[slot].id})" }
 
-pub fn App.was_log_rewritten(self) -> Bool { @scans.was_rewritten() or @decisions.was_rewritten() }
+pub fn App.has_log_lost_lines(self) -> Bool {
+  @scans.has_lost_lines() or @decisions.has_lost_lines()
+}
 
 // Moves the clock on.
 pub fn App.refresh(edit self, now: Moment) {

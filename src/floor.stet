@@ -88,6 +88,17 @@ pub fn Floor.new(car_count: Size, lane_count: Size) -> Floor {
   Floor { cars: List.filled(car_count, Status {}), lanes: List.filled(lane_count, List<Slot>()) }
 }
 
+// A floor that has only had this one's decisions.
+pub fn Floor.without_scans(self) -> Floor {
+  claim result.cars.size == @cars.size and result.lanes.size == @lanes.size
+  claim every slot, car in @cars { result.cars[slot] == Status { ..car, place: :unpainted } }
+
+  Floor {
+    cars: @cars.map(car => Status { ..car, place: :unpainted }),
+    lanes: List.filled(@lanes.size, List<Slot>()),
+  }
+}
+
 // Whether the car still has to be built.
 pub fn Floor.is_owed(self, slot: Slot) -> Bool {
   require slot < @cars.size

@@ -5,26 +5,89 @@ import ./plan { Plan, Slot }
 
 pub data Line { number: Int, text: Text }
 
-// Remembers how much of a growing file has been read.
+// Remembers what has been read of a growing file.
 pub type Follower {
   consumed: List<u8> = [],
   line_count: Int = 0,
-  // The lines that were read before the file was cut, edited or replaced.
-  earlier_lines: Set<Text> = Set(),
+  // Every line so far, including those that were lost when the file was cut, edited or replaced.
+  history: List<Line> = [],
+  lost: Set<Text> = Set(),
 }
 
 pub fn Follower.new() -> Follower { Follower {} }
 
-pub fn Follower.was_rewritten(self) -> Bool { not @earlier_lines.is_empty() }
+pub fn Follower.has_lost_lines(self) -> Bool { not @lost.is_empty() }
 
-// Takes all that the file now holds. A line that hasn't ended yet is left for a later call.
-pub fn Follower.new_lines(edit self, contents: [u8]) -> List<Line> {
-  if not contents.starts_with(@consumed) {
-    for line in split_lines(@consumed) { @earlier_lines.add(line) }
-    @consumed.clear()
-    @line_count = 0
+// The lines that were added. If the file changed in another way, it starts over with all of them.
+pub data News { lines: List<Line>, starts_over: Bool = false }
+
+// Takes all that the file now holds.
+pub fn Follower.read(edit self, contents: [u8]) -> News {
+  if contents.starts_with(@consumed) {
+    added = @read_on(contents)
+    if not added.any(line => @lost.has(line.text)) {
+      @history.extend(added)
+      return News { lines: added }
+    }
   }
 
+  @consumed.clear()
+  @line_count = 0
+  current = @read_on(contents)
+  lost = count_lost(@history, current)
+  @lost = Set.of(lost.keys())
+  @history = merge(@history, current, lost)
+  News { lines: @history, starts_over: true }
+}
+
+fn count_each(lines: [Line]) -> Map<Text, Int> {
+  var counts = Map<Text, Int>()
+  for line in lines { counts.increment(line.text) }
+  counts
+}
+
+fn count_lost(earlier: [Line], current: [Line]) -> Map<Text, Int> {
+  var counts = count_each(earlier)
+  for line in current { _ = use_one(edit counts, line) }
+  counts
+}
+
+// Returns false if there's none left of this line.
+fn use_one(edit counts: Map<Text, Int>, line: Line) -> Bool {
+  edit count = counts.get(line.text) else return false
+  count -= 1
+  if count == 0 { _ = counts.swap_remove(line.text) }
+  true
+}
+
+// Puts the lost lines back among the current ones. Each goes before any new line in its place, so
+// that a correction has the last word.
+fn merge(earlier: [Line], current: [Line], take lost: Map<Text, Int>) -> List<Line> {
+  var merged = List<Line>(), waiting = List<Line>()
+  var unpassed = count_each(earlier), passed: Size = 0
+  for line in current {
+    waiting.push(line)
+    if not unpassed.has(line.text) { continue }
+
+    for former in earlier[passed..] {
+      passed += 1
+      _ = use_one(edit unpassed, former)
+      if former.text == line.text { break }
+      if use_one(edit lost, former) { merged.push(former) }
+    }
+
+    merged.append(replace(edit waiting, []))
+  }
+
+  for former in earlier[passed..] {
+    if use_one(edit lost, former) { merged.push(former) }
+  }
+
+  merged + waiting
+}
+
+// A line that hasn't ended yet is left for a later call.
+fn Follower.read_on(edit self, contents: [u8]) -> List<Line> {
   unread = contents[@consumed.size..]
   last_break = unread.find_last('\n') else return []
   whole_lines = unread[..last_break + 1]
@@ -33,7 +96,7 @@ pub fn Follower.new_lines(edit self, contents: [u8]) -> List<Line> {
   var lines = List<Line>()
   for text in split_lines(whole_lines) {
     @line_count += 1
-    if text.is_empty() or @earlier_lines.has(text) { continue }
+    if text.is_empty() { continue }
     lines.push(Line { number: @line_count, text })
   }
 

@@ -1,12 +1,19 @@
 import ./helpers { SomeCar, few_cars, numbered_plan, start }
 
+// For a file that has only grown.
+fn Follower.new_lines(edit self, contents: [u8]) -> List<Line> {
+  news = @read(contents)
+  expect not news.starts_over
+  news.lines
+}
+
 test "a line is read once it has ended, and only once" {
   var follower = Follower.new()
   expect follower.new_lines("a\r\n\nb") == [Line { number: 1, text: "a" }]
   expect follower.new_lines("a\r\n\nb").is_empty()
   expect follower.new_lines("a\r\n\nbc\na\n").map(line => "{line.number} {line.text}")
     == ["3 bc", "4 a"]
-  expect not follower.was_rewritten()
+  expect not follower.has_lost_lines()
 }
 
 test "a byte-order mark is dropped from any line" {
@@ -14,11 +21,29 @@ test "a byte-order mark is dropped from any line" {
   expect follower.new_lines("\u{feff}a\n\u{feff}b\n").map(line => line.text) == ["a", "b"]
 }
 
-test "a file that's rewritten gives only the lines that are new" {
+test "a file that's rewritten starts over, with the lines that it lost" {
   var follower = Follower.new()
-  _ = follower.new_lines("a\nb\n")
-  expect follower.new_lines("").is_empty() and follower.was_rewritten()
-  expect follower.new_lines("b\nc\n") == [Line { number: 2, text: "c" }]
+  _ = follower.read("a\nb\n")
+  expect follower.read("").lines.map(line => line.text) == ["a", "b"] and follower.has_lost_lines()
+
+  news = follower.read("b\nc\n")
+  expect news.starts_over and follower.has_lost_lines()
+  expect news.lines.map(line => "{line.number} {line.text}") == ["1 a", "1 b", "2 c"]
+  expect follower.new_lines("b\nc\nd\n") == [Line { number: 3, text: "d" }]
+}
+
+test "a correction comes after the line that it replaces, and a line that's moved isn't lost" {
+  (contents, order, has_lost_lines) = each(
+    ("a\nB\nc\n", "abBc", true),
+    ("d\n", "abcd", true),
+    ("c\na\nb\n", "cab", false),
+    ("a\r\nb\r\nc\r\n", "abc", false),
+  )
+
+  var follower = Follower.new()
+  _ = follower.read("a\nb\nc\n")
+  expect follower.read(contents).lines.map(line => line.text).join("") == order
+  expect follower.has_lost_lines() == has_lost_lines
 }
 
 test "it doesn't matter how a file is split into writes" (writes: List<(List<u8>, Bool)>) {

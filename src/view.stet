@@ -180,7 +180,7 @@ fn outcome_line(edit screen: Screen) {
 
 fn warnings(app: App, screen: Screen) {
   if screen.read_failure is some(failure) { ui.label("Out of date: {failure}", style: alarm) }
-  if app.was_log_rewritten() {
+  if app.has_log_lost_lines() {
     ui.label("A log was rewritten. A restart would forget any lines that it lost.", style: alarm)
   }
 }
