@@ -192,3 +192,12 @@ test "logs that can't be read are reported, and nothing is saved from them" with
     expect shows(monitor, "Not saved") and read_file("shift/notice-seats.txt") is none
   })
 }
+
+test "a log that goes missing isn't taken for an empty one" with scenarios {
+  with_plan(() => {
+    write_file("shift/scans.log", three_skipped)
+    monitor = start_monitor()
+    scenarios.main_host().edit_disk(disk => { _ = disk.files.swap_remove("shift/scans.log") })
+    expect shows(monitor, "Out of date")
+  })
+}
