@@ -201,3 +201,26 @@ test "a log that goes missing isn't taken for an empty one" with scenarios {
     expect shows(monitor, "Out of date")
   })
 }
+
+test "whichever log can't be read, and why, nothing is saved until it's back" with scenarios {
+  (log, is_missing) = (each("shift/scans.log", "shift/decisions.log"), each(false, true))
+  keys = each("s", "a", "cy")
+  with_plan(() => {
+    write_file("shift/scans.log", three_skipped)
+    write_file("shift/decisions.log", "2027-01-07T06:00:00Z K3 skip\n")
+    contents = read_file(log) else panic("it was just written")
+    monitor = start_monitor()
+    scenarios.main_host().edit_disk(disk => {
+      if is_missing { _ = disk.files.swap_remove(log) } else { disk.denied = [log] }
+    })
+
+    expect shows(monitor, "Out of date")
+    monitor.type_text(keys)
+    expect shows(monitor, "Not saved") and read_file("shift/notice-seats.txt") is none
+
+    scenarios.main_host().edit_disk(disk => disk.denied = [])
+    write_file(log, contents)
+    expect becomes_true(5s, () => not screen(monitor).contains("Out of date"))
+    expect saved_decisions() == ["K3 skip"] and not screen(monitor).contains("rewritten")
+  })
+}
