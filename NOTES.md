@@ -53,5 +53,6 @@
 - A decision that can't get its turn at decisions.log within 2 s isn't saved, and the screen says so.
 - A notice includes skips that nobody has acknowledged, and marks them. It has the local time, or UTC
   if the machine's zone is unknown.
-- While a log can't be read, the screen says that it's out of date, and nothing can be saved.
+- While a log can't be read, the screen says that it's out of date, and nothing can be saved. That
+  includes one that has gone missing since it had lines.
 - There can be 1 to 1,000 lanes, of 1 to 1,000 bodies each.

@@ -16,8 +16,8 @@ pub type App {
   pub readonly misplaced: List<Misplaced> = [],
   pub readonly bad_entries: List<BadEntry> = [],
   pub readonly last_scan: Moment? = none,
-  scans: Follower = Follower.new(),
-  decisions: Follower = Follower.new(),
+  pub readonly scans: Follower = Follower.new(),
+  pub readonly decisions: Follower = Follower.new(),
   pub readonly now: Moment,
   pub readonly forecast: Forecast,
 }

@@ -9,10 +9,15 @@ import ./plan { Plan }
 
 pub fn read_plan(folder: Path) -> Plan { Plan.parse(io.read_text("{folder}/plan.csv")) }
 
-// Brings the app up to date with the logs.
+// Brings the app up to date with the logs. The scans come first, so that they're followed even if
+// the decisions can't be read.
 pub fn read_logs(folder: Path, edit app: App) {
-  app.read_decisions(read_or_empty("{folder}/decisions.log"))
-  app.read_scans(read_or_empty("{folder}/scans.log"))
+  app.read_scans(read_log("{folder}/scans.log", app.scans))
+  app.read_decisions(read_log("{folder}/decisions.log", app.decisions))
+}
+
+fn read_log(path: Path, follower: logs.Follower) -> List<u8> {
+  if follower.has_had_lines() { io.read(path) } else { read_or_empty(path) }
 }
 
 // A log or a notice doesn't exist until there's something to put in it.

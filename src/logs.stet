@@ -16,6 +16,8 @@ pub type Follower {
 
 pub fn Follower.new() -> Follower { Follower {} }
 
+pub fn Follower.has_had_lines(self) -> Bool { not @history.is_empty() }
+
 pub fn Follower.has_lost_lines(self) -> Bool { not @lost.is_empty() }
 
 // The lines that were added. If the file changed in another way, it starts over with all of them.
