@@ -146,6 +146,16 @@ test "a decision that can't be saved isn't shown as made" with scenarios {
   })
 }
 
+test "a decision that took effect isn't called not saved" with scenarios {
+  with_plan(() => {
+    write_file("shift/scans.log", three_skipped)
+    monitor = start_monitor()
+    scenarios.main_host().edit_disk(disk => disk.syncs_before_failure = 1)
+    monitor.type_text("cy")
+    expect shows(monitor, "skipped: 2") and not screen(monitor).contains("Not saved")
+  })
+}
+
 test "a car that's built while the planner is being asked isn't canceled" with scenarios {
   with_plan(() => {
     write_file("shift/scans.log", three_skipped)
