@@ -156,6 +156,19 @@ test "a decision that took effect isn't called not saved" with scenarios {
   })
 }
 
+test "wherever a save fails, the screen says whether the decision is in the log" with scenarios {
+  (keys, changes_that_work) = (each("a", "cy"), each(0..10))
+  with_plan(() => {
+    write_file("shift/scans.log", three_skipped)
+    monitor = start_monitor()
+    scenarios.main_host().edit_disk(disk => disk.failing_changes = [changes_that_work])
+    monitor.type_text(keys)
+    scenarios.wait(3s)
+    expect screen(monitor).contains("Not saved") == saved_decisions().is_empty()
+    expect screen(monitor).contains("1 (K1)") == (saved_decisions().size == 1)
+  })
+}
+
 test "a car that's built while the planner is being asked isn't canceled" with scenarios {
   with_plan(() => {
     write_file("shift/scans.log", three_skipped)
