@@ -19,7 +19,7 @@
    or canceled, even after a restart.
 4. A gap is called lost only if the lanes can't repair it, and I'm never told to release a car past
    a slot that they still can.
-5. A decision goes to the car that I chose, and once the screen shows it, it's saved.
+5. A decision goes to the car that I chose, and once the screen says that it's made, it's saved.
 6. A station's notice names every skipped or canceled car, with that station's own part.
 
 ## Other rules
@@ -51,6 +51,8 @@
   scanned at the line anyway, it counts as built.
 - Only a car on the watch list can be skipped or canceled from the screen.
 - A decision that can't get its turn at decisions.log within 2 s isn't saved, and the screen says so.
+- If the disk fails once a decision is in the log, it's in force, and the planner who made it is warned
+  that a power loss could undo it.
 - A notice includes skips that nobody has acknowledged, and marks them. It has the local time, or UTC
   if the machine's zone is unknown.
 - While a log can't be read, the screen says that it's out of date, and nothing can be saved. That

@@ -40,6 +40,12 @@ pub fn save_ruling(folder: Path, plan: Plan, ruling: Ruling, now: Moment) {
   )
 }
 
+// A save can fail after its file is in place.
+pub fn may_have_ruling(folder: Path, plan: Plan, ruling: Ruling, now: Moment) -> Bool {
+  log = read_or_empty("{folder}/decisions.log") catch _ { return true }
+  log.contains(logs.with_ruling([], plan, ruling, now))
+}
+
 // Each notice is complete, so one that's left over from a failed save is only older than the other.
 pub fn save_notices(folder: Path, app: App) {
   claim if succeeds {

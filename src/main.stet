@@ -72,7 +72,14 @@ fn decide(path: Path, app: App, ruling: Ruling) -> Outcome {
 
   car = app.car_name(ruling.slot)
   if not app.floor.is_owed(ruling.slot) { return :failed("{car} is already built or canceled.") }
-  folder.save_ruling(path, app.plan, ruling, app.now) catch e { return :failed("Not saved: {e}") }
+  folder.save_ruling(path, app.plan, ruling, app.now) catch e {
+    if not folder.may_have_ruling(path, app.plan, ruling, app.now) {
+      return :failed("Not saved: {e}")
+    }
+
+    return :failed("The decision on {car} may be in force, but a power loss could undo it: {e}")
+  }
+
   match ruling.decision {
     :skip => :done("Acknowledged that {car} is skipped.")
     :cancel => :done("Canceled {car}.")
