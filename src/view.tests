@@ -198,6 +198,17 @@ test "Tab moves to the lanes if they don't all fit, so that they can be scrolled
   expect desk.press("\t{down}").contains("Lane 7")
 }
 
+test "the arrows choose a car when the first ones are listed, even if the lanes scroll" {
+  var desk = Desk {
+    app: App.new(numbered_plan(12), Plant { lanes: 9, depth: 3, takt: 60s, travel: 90s }),
+  }
+
+  _ = desk.text()
+  desk.scan("K4 line")
+  _ = desk.press("{down}a")
+  expect desk.screen.request == :decide(Ruling { slot: 1, decision: :skip })
+}
+
 // Takes a decision such as "K1 cancel".
 fn Desk.decide(edit self, decision: Str) {
   @decisions.add("{time.format(@now)} {decision}\n")
