@@ -209,6 +209,29 @@ test "the arrows choose a car when the first ones are listed, even if the lanes 
   expect desk.screen.request == :decide(Ruling { slot: 1, decision: :skip })
 }
 
+test "until Tab is pressed, the arrows choose a car, whatever came before" (moves: List<u8>) {
+  // These lanes scroll on a screen of fewer than 36 rows.
+  plant = Plant { lanes: 9, depth: 3, takt: 60s, travel: 90s }
+  var desk = Desk { app: App.new(numbered_plan(12), plant) }
+  for move in moves {
+    match move % 7 {
+      0 => desk.session.send_keys(left)
+      1 => desk.session.send_keys(right)
+      2 => desk.session.resize((80, 12 + Int(move) % 40))
+      3 => desk.scan("K2 paint, K1 paint")
+      4 => desk.scan("K1 paint, K2 paint")
+      5 => desk.scan("K99 paint")
+      else => {}
+    }
+
+    _ = desk.text()
+  }
+
+  desk.scan("K4 line")
+  _ = desk.press("{left.repeat(desk.screen.tab)}{down}a")
+  expect desk.screen.request == :decide(Ruling { slot: 1, decision: :skip })
+}
+
 // Takes a decision such as "K1 cancel".
 fn Desk.decide(edit self, decision: Str) {
   @decisions.add("{time.format(@now)} {decision}\n")
