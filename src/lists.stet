@@ -1,4 +1,5 @@
-// The lists in the lower half of the screen.
+// The lists in the lower half of the screen. Each takes the focus when it appears, since the lanes
+// get it while there's no list.
 import extra/term_ui as ui
 import extra/tui { Style }
 import ./app { App }
@@ -28,6 +29,7 @@ pub fn watch_list(app: App, edit cursor: Cursor) {
   due_column = ui.TableColumn { title: "Due in", width: :fixed(7), align: :right }
   columns = [slot_column, car_column, body_column, due_column, ui.TableColumn { title: "Outlook" }]
   current = rows.find_where(row => row.slot == cursor.slot) else min(cursor.row, rows.size - 1)
+  ui.autofocus("watch")
   selected = ui.table_list("watch", columns, rows.size, current, (at, column) => {
     row = rows[at]
     match column {
@@ -58,6 +60,7 @@ pub fn misplaced(app: App, edit selected: Size) {
   if app.misplaced.is_empty() { return empty_list("The painted cars are in planned order.") }
 
   columns = [slot_column, car_column, body_column, ui.TableColumn { title: "Painted" }]
+  ui.autofocus("misplaced")
   selected = ui.table_list("misplaced", columns, app.misplaced.size, selected, (row, column) => {
     car = app.misplaced[app.misplaced.size - 1 - row]
     match column {
@@ -72,6 +75,7 @@ pub fn misplaced(app: App, edit selected: Size) {
 pub fn bad_entries(app: App) {
   if app.bad_entries.is_empty() { return empty_list("Every line of the logs was understood.") }
 
+  ui.autofocus("ignored")
   ui.scroll_list("ignored", app.bad_entries.size, follows_end: true, row => {
     entry = app.bad_entries[row]
     ui.label(" {entry.file} line {entry.line.number}: {entry.reason}")

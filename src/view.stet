@@ -121,7 +121,6 @@ fn tabbed_lists(app: App, edit screen: Screen) {
   watched = "Gaps: {app.forecast.watch_list.size - skipped}, skipped: {skipped}"
   misplaced = "Misplaced: {app.misplaced.size} of {app.floor.painted.size}"
   ignored = "Ignored lines: {app.bad_entries.size}"
-  ui.autofocus("watch")
   ui.tabs("tabs", [watched, misplaced, ignored], edit screen.tab, takes_focus: false)
   match screen.tab {
     0 => {
