@@ -168,6 +168,16 @@ test "a short screen still lists the skipped cars" {
   expect desk.text().contains("1 K1 not painted SKIPPED")
 }
 
+test "80 columns show a whole VIN beside the longest outlook" {
+  vin = "WVWZZZ1JZXW0000"
+  var cars = "car,seats,dashboard\n"
+  for number in 1..=12 { cars.add("{vin}{number.zero_pad(2)},S,D\n") }
+  plant = Plant { lanes: 1, depth: 3, takt: 60s, travel: 90s }
+  var desk = Desk { app: App.new(plan.Plan.parse(cars), plant) }
+  desk.scan("{vin}12 lane 1")
+  expect desk.text().contains("1 {vin}01 not painted 0:00 LOST: every lane has a later car")
+}
+
 test "no scans, keys or screen size break the view, or put the cursor on an unlisted car" (
   moves: List<(u8, u8, u8)>,
   columns: u8,
