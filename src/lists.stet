@@ -8,7 +8,7 @@ import ./plan { Slot, slot_number }
 import ./words
 
 const slot_column = ui.TableColumn { title: "Slot", width: :fixed(6), align: :right }
-const car_column = ui.TableColumn { title: "Car", width: :percent(22) }
+const car_column = ui.TableColumn { title: "Car", width: :percent(23) }  // a VIN, on 80 columns
 const body_column = ui.TableColumn { title: "Body", width: :fixed(11) }
 
 fn empty_list(message: Str) {
