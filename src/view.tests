@@ -255,6 +255,20 @@ test "a canceled body is marked, and the banner says to take it out" {
   expect text.contains("TAKE OUT OF LANE 2: 2 (K2) is canceled") and text.contains("◀ Lane 2 │ 2x")
 }
 
+test "the banner says that a car was skipped, whether by the line or by a planner" {
+  (is_passed, is_acknowledged) = (each(false, true), each(false, true))
+  var desk = desk_after("K1 lane 1")
+  if is_passed { desk.scan("K2 line") }
+  if is_acknowledged { desk.decide("K1 skip") }
+  expect desk.text().contains("1 (K1), which was skipped") == (is_passed or is_acknowledged)
+}
+
+test "the banner still counts the lost slots that a skipped car will pass" {
+  var desk = desk_after("K2 lane 1, K1 lane 1")
+  desk.decide("K2 skip")
+  expect desk.text().contains("2 (K2), which was skipped and skips 1 lost slot")
+}
+
 test "a gap that the lanes have lost says why" {
   (scans, row) = each(
     ("K3 lane 1, K1 lane 1", "1 K1 in lane 1 0:00 LOST: stuck behind 3"),
