@@ -102,18 +102,18 @@ fn advice_banner(app: App) {
 }
 
 fn release_note(app: App, released: Slot) -> Text {
-  if released < app.floor.line_at { return ", which was skipped" }
-
   var passed = 0
   for slot in app.floor.line_at..released {
     if app.floor.is_open(slot) { passed += 1 }
   }
 
-  if passed == 0 {
-    ""
-  } else {
-    ", which skips {passed.with_noun("lost slot", "lost slots")}"
+  var notes = List<Text>()
+  if app.floor.is_skipped(released) { notes.push("was skipped") }
+  if passed > 0 {
+    notes.push("skips {passed.with_noun("lost slot", "lost slots")}")
   }
+
+  if notes.is_empty() { "" } else { ", which {notes.join(" and ")}" }
 }
 
 fn tabbed_lists(app: App, edit screen: Screen) {
