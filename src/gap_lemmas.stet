@@ -50,10 +50,7 @@ pub proof fn a_stop_uses_up_time(
   builds = rules.open_before(floor, slot)
   returning = floor.conveyor.filter(body => rules.is_skipped(floor, body))
   prove every bodies in floor.lanes { rules.skipped_in_reach(floor, bodies, slot) == 0 }
-  prove floor.lanes.sum(bodies => rules.skipped_in_reach(floor, bodies, slot)) == 0
   none_return(floor, plant, now, slot, builds, returning)
-  prove 0 <= builds <= slot - floor.line_at
-  prove plant.takt.micros() * builds <= plant.takt.micros() * (slot - floor.line_at)
 }
 
 proof fn none_return(
