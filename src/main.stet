@@ -39,6 +39,14 @@ fn catch_up(path: Path, edit app: App, edit screen: Screen) {
 }
 
 fn carry_out(path: Path, edit app: App, edit screen: Screen, request: Request) {
+  claim if screen.outcome is some(:done(_)) {
+    if request is :save_notices {
+      folder.save_notices returned _
+    } else {
+      folder.save_ruling returned _
+    }
+  }
+
   // The logs may have grown since the screen was drawn.
   catch_up(path, edit app, edit screen)
   if screen.read_failure is not none {
