@@ -46,6 +46,30 @@ test "a correction comes after the line that it replaces, and a line that's move
   expect follower.has_lost_lines() == has_lost_lines
 }
 
+test "any rewrite keeps the file's order, and neither drops nor repeats a line" (
+  versions: List<List<u8>>,
+) {
+  var follower = Follower.new(), known = List<Text>()
+  for version in versions {
+    lines = version.map(line => "{line % 6}")
+    news = follower.read(lines.map(line => "{line}\n").join(""))
+    before = copy known
+    if news.starts_over { known.clear() }
+    for line in news.lines { known.push(line.text) }
+    for text in before + lines + known {
+      expect known.count(line => line == text)
+        == max(before.count(line => line == text), lines.count(line => line == text))
+    }
+
+    var matched = 0
+    for text in known {
+      if matched < lines.size and lines[matched] == text { matched += 1 }
+    }
+
+    expect matched == lines.size and follower.has_lost_lines() == (known.size > lines.size)
+  }
+}
+
 test "it doesn't matter how a file is split into writes" (writes: List<(List<u8>, Bool)>) {
   var follower = Follower.new(), contents = List<u8>(), lines = List<Line>()
   for (bytes, ends_line) in writes {
