@@ -10,6 +10,19 @@
 - **Should "on time" allow for a stop that's bound to come?** Here it supposes that the line keeps its
   takt. So if the line stops, even for lack of bodies, a gap that couldn't arrive in time may recover.
 - **Where do the plan and the scans come from?** The spec doesn't say, so they're files in one folder.
+- **Does a lost slot still take a takt?** Here it does until it's skipped, so the countdowns after it
+  shorten then. Counting none would show that sooner, but one early car could lose every gap before it.
+- **Should a hold have a limit of its own?** Here it has none before the line starts, or while that
+  body or an earlier one is on the conveyor. A `line` scan that's dated in the future stops the
+  countdowns until that time or the next slot's build. A planner can always end a hold by skipping the slot.
+- **Can a scanner repeat a scan, or deliver one late?** Here each is believed in the order of the log, so
+  `K2 lane 1`, `K1 lane 1`, `K2 lane 1` draws K1 in front and recommends it. The alternative is to ignore
+  a scan that's no newer than its car's last one, which needs the scanners' clocks to agree.
+- **Should a key be refused if the list has just changed?** Here, if the chosen car is built, the cursor
+  goes to the next, and `a` acknowledges that one at once. And `y` still decides on a car whose gap
+  closed while the question was open.
+- **How long can a lane get?** Here its row is cut at the screen's edge, along with its count, after
+  about nine bodies on 80 columns. With 100,000 bodies in one lane, each key waits some 4 s.
 
 ## Rules that must always hold
 1. I'm only told to release a car that's at the front of its lane.
