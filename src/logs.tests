@@ -56,7 +56,7 @@ test "any rewrite keeps the file's order, and neither drops nor repeats a line" 
     before = copy known
     if news.starts_over { known.clear() }
     for line in news.lines { known.push(line.text) }
-    for text in before + lines + known {
+    for text in Set.of(before + lines + known) {
       expect known.count(line => line == text)
         == max(before.count(line => line == text), lines.count(line => line == text))
     }
