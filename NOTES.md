@@ -1,20 +1,6 @@
 # Notes
 
 ## Open questions
-- **Does one early car skip every slot that it passes?** Here it does, since the seats and dashboards
-  of those slots have to come off the rail first. It still counts as one misplaced car.
-- **Which gaps can the lanes "no longer repair"?** Here it's those whose body can't reach the line
-  on time and ahead of every later car, if bodies leave a lane only by its front.
-- **Does a skipped car that comes back take a takt of its own?** Here it does, so the slots after it
-  are due later. Otherwise a gap would be called lost that following the advice repairs.
-- **Should "on time" allow for a stop that's bound to come?** Here it supposes that the line keeps its
-  takt. So if the line stops, even for lack of bodies, a gap that couldn't arrive in time may recover.
-- **Where do the plan and the scans come from?** The spec doesn't say, so they're files in one folder.
-- **Does a lost slot still take a takt?** Here it does until it's skipped, so the countdowns after it
-  shorten then. Counting none would show that sooner, but one early car could lose every gap before it.
-- **Should a hold have a limit of its own?** Here it has none before the line starts, or while that
-  body or an earlier one is on the conveyor. A `line` scan that's dated in the future stops the
-  countdowns until that time or the next slot's build. A planner can always end a hold by skipping the slot.
 - **Can a scanner repeat a scan, or deliver one late?** Here each is believed in the order of the log, so
   `K2 lane 1`, `K1 lane 1`, `K2 lane 1` draws K1 in front and recommends it. The alternative is to ignore
   a scan that's no newer than its car's last one, which needs the scanners' clocks to agree.
@@ -48,18 +34,27 @@
 - To undo a wrong `line` scan or a decision, remove its line from the log and restart. If a log is
   rewritten while the monitor runs, each line counts where it now stands. A line that's gone still
   counts where it stood, with a warning until it's put back.
+- The plan and the scans are files in one folder.
 - plan.csv is read once, at the start. Each id has to be one word, and different from the others.
 - A body is missing if a later car is ahead of it, or if it's in repair or taken out. One that's in a
   lane only has a gap if it's stuck.
+- One early car skips every slot that it passes, and still counts as one misplaced car.
+- A gap is lost if its body can't reach the line on time and ahead of every later car, when bodies leave
+  a lane only by its front. "On time" supposes that the line keeps its takt, so if the line stops, a gap
+  that couldn't arrive in time may recover.
 - Each gap is judged by itself, supposing the best choice of lanes and a repair that ends right now.
   So "can be repaired" isn't a promise. A lost gap recovers if the facts change before it's skipped.
 - The next car is due one takt after the last `line` scan. A gap's countdown adds a takt for each
   earlier slot that isn't skipped or canceled. It adds one for an earlier skipped car too, if that can
   be built first: it's in a lane with only earlier or canceled cars in front of it, or it's on the
   conveyor and will arrive before the line runs out of earlier cars. A body in a lane counts as arrived.
+- A lost slot takes a takt until it's skipped, so the countdowns after it shorten then.
 - While the line is overdue, the later countdowns stand still. But a gap's runs on if the lanes can only
   offer later cars and only later ones are on the conveyor, since the line is then waiting for that gap.
 - Before the first `line` scan all countdowns stand still, and no gap is lost for lack of time.
+- A hold has no limit but its gap's countdown. So it has none before the line starts, or while that body
+  or an earlier one is on the conveyor.
+- A `line` scan that's dated in the future stops the countdowns until that time or the next slot's build.
 - A canceled body at the front of a lane is recommended first, to be taken out (`out`). If it's
   scanned at the line anyway, it counts as built.
 - Only a car on the watch list can be skipped or canceled from the screen.
@@ -70,4 +65,5 @@
   if the machine's zone is unknown.
 - While a log can't be read, the screen says that it's out of date, and nothing can be saved. That
   includes one that has gone missing since it had lines.
-- There can be 1 to 1,000 lanes, of 1 to 1,000 bodies each.
+- There can be 1 to 1,000 lanes, of 1 to 1,000 bodies each. Speed with thousands of bodies in one lane
+  doesn't matter.
