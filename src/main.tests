@@ -247,3 +247,74 @@ test "whichever log can't be read, and why, nothing is saved until it's back" wi
     expect saved_decisions() == ["K3 skip"] and not screen(monitor).contains("rewritten")
   })
 }
+
+fn with_six_cars(body: fn()) {
+  with_plan(() => {
+    write_file("shift/plan.csv", "{plan_text}K5,S5,D5\nK6,S6,D6\n")
+    body()
+  })
+}
+
+// Takes scans such as "06:00:00 K1 paint, 06:02:00 K1 lane 2", of a day that's past. A monitor
+// that's running has time to read each one.
+fn add_scans(scans: Str) {
+  for scan in scans.split(',') {
+    log = read_file("shift/scans.log") else ""
+    write_file("shift/scans.log", "{log}1999-01-07T{scan.trim().replace(" K", "Z K")}\n")
+    scenarios.wait(600ms)
+  }
+}
+
+// The monitor either finds the scans at its start, or follows them as they arrive.
+fn monitor_after(scans: Str, is_live: Bool = false) -> HostProcess {
+  if not is_live { add_scans(scans) }
+  monitor = start_monitor()
+  if is_live { add_scans(scans) }
+  monitor
+}
+
+// Whether the screen has this text now, with each run of spaces as one.
+fn reads(monitor: HostProcess, text: Str) -> Bool {
+  screen(monitor).words().list().join(" ").contains(text)
+}
+
+test "a repeated lane scan doesn't put the car behind it in front" with scenarios {
+  is_live = each(false, true)
+  with_six_cars(() => {
+    scans = "06:00:00 K2 lane 1, 06:00:30 K1 lane 1, 06:00:00 K2 lane 1, 06:00:40 K2 lane 1"
+    monitor = monitor_after(scans, is_live)
+    expect reads(monitor, "RELEASE LANE 1: 2 (K2)") and reads(monitor, "Lane 1 │ 2 1 ·")
+    expect reads(monitor, "1 K1 in lane 1 0:00 LOST: stuck behind 2")
+    expect reads(monitor, "Ignored lines: 2")
+  })
+}
+
+test "a late paint scan doesn't take a body out of its lane, but a late line scan builds it"
+    with scenarios {
+  is_live = each(false, true)
+  with_six_cars(() => {
+    monitor = monitor_after("06:03:00 K1 lane 1, 06:03:30 K2 lane 1, 06:00:00 K1 paint", is_live)
+    expect reads(monitor, "RELEASE LANE 1: 1 (K1)") and reads(monitor, "Lane 1 │ 1 2 ·")
+    expect reads(monitor, "Arriving │") and reads(monitor, "Ignored lines: 1")
+
+    add_scans("06:02:00 K1 line")
+    for watcher in [monitor, start_monitor()] {
+      expect reads(watcher, "Built 1 of 6") and reads(watcher, "RELEASE LANE 1: 2 (K2)")
+      expect reads(watcher, "Ignored lines: 1")
+    }
+  })
+}
+
+test "a body that's scanned out can rejoin its lane, and an equal time isn't late" with scenarios {
+  is_live = each(false, true)
+  with_six_cars(() => {
+    scans = "06:00:00 K2 lane 1, 06:00:30 K1 lane 1, 06:01:00 K2 out, 06:01:00 K2 lane 1"
+    monitor = monitor_after(scans, is_live)
+    expect reads(monitor, "Lane 1 │ 1 2 ·") and reads(monitor, "Ignored lines: 0")
+
+    add_scans("06:01:00 K2 lane 2")
+    for watcher in [monitor, start_monitor()] {
+      expect reads(watcher, "Lane 1 │ 1 ·") and reads(watcher, "Lane 2 │ 2 ·")
+    }
+  })
+}
