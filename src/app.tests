@@ -85,3 +85,54 @@ test "a restart finds every decision, however an editor saved the log" (steps: L
   app.read_decisions("{mark}{lines.join(line_break)}{line_break.repeat(each(0..3))}")
   expect app.floor == floor_after(decided) and app.bad_entries.is_empty()
 }
+
+// There are few cars and times, so that scans often repeat and tie.
+data DrawnScan { car: Int, checkpoint: Text, time: Moment }
+
+fn DrawnScan.new(car: u8, checkpoint: u8, age: u8) -> DrawnScan {
+  checkpoints = ["lane 1", "lane 2", "paint", "repair", "out", "lane 1", "paint", "line"]
+  DrawnScan {
+    car: car % 3 + 1,
+    checkpoint: checkpoints[checkpoint % checkpoints.size],
+    time: start - 20s * Int(age % 4),
+  }
+}
+
+fn DrawnScan.log_line(self) -> Text { "{time.format(@time)} K{@car} {@checkpoint}\n" }
+
+fn reason_to_ignore(scan: DrawnScan, counted: [DrawnScan]) -> Text? {
+  last = try counted.last_where(earlier => earlier.car == scan.car)
+  if last.checkpoint == "line" { return "that car is already built" }
+  if scan.checkpoint == "line" { return none }
+  if scan.checkpoint == last.checkpoint { return "it repeats that car's last scan" }
+  if scan.time < last.time { "it's dated before that car's last scan" } else { none }
+}
+
+test "just the repeated and late scans are ignored, with the reason, and they change nothing" (
+  choices: List<(u8, u8, u8)>,
+) {
+  var app = new_app(), log = "", counted = List<DrawnScan>(), ignored = List<(Int, Text)>()
+  for at, (car, checkpoint, age) in choices {
+    scan = DrawnScan.new(car, checkpoint, age)
+    before = copy app
+    log.add(scan.log_line())
+    app.read_scans(log)
+    if reason_to_ignore(scan, counted) is some(reason) {
+      ignored.push((at + 1, reason))
+      expect app.floor == before.floor and app.forecast == before.forecast
+      expect app.misplaced == before.misplaced and app.last_scan == before.last_scan
+    } else {
+      counted.push(scan)
+    }
+
+    expect app.bad_entries.map(entry => (entry.line.number, entry.reason)) == ignored
+  }
+
+  var restarted = new_app()
+  restarted.read_scans(log)
+  expect app == restarted
+
+  // A log that's cut and put back is replayed.
+  for contents in ["", log] { app.read_scans(contents) }
+  expect app == restarted
+}

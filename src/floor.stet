@@ -208,6 +208,11 @@ pub fn Floor.scan(edit self, slot: Slot, checkpoint: Checkpoint, time: Moment) {
     }
   }
 
+  // No scan lets a body pass another that stays in the same lane.
+  claim every lane, bodies in old @lanes {
+    if bodies.has(slot) and @lanes[lane].has(slot) { @lanes[lane] == bodies }
+  }
+
   // Only a build moves the line, and never backward.
   claim if succeeds and checkpoint is :line {
     @line_at == max(old @line_at, slot + 1)
