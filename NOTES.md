@@ -1,9 +1,6 @@
 # Notes
 
 ## Open questions
-- **Can a scanner repeat a scan, or deliver one late?** Here each is believed in the order of the log, so
-  `K2 lane 1`, `K1 lane 1`, `K2 lane 1` draws K1 in front and recommends it. The alternative is to ignore
-  a scan that's no newer than its car's last one, which needs the scanners' clocks to agree.
 - **Should a key be refused if the list has just changed?** Here, if the chosen car is built, the cursor
   goes to the next, and `a` acknowledges that one at once. And `y` still decides on a car whose gap
   closed while the question was open.
@@ -20,10 +17,14 @@
    a slot that they still can.
 5. A decision goes to the car that I chose, and once the screen says that it's made, it's saved.
 6. A station's notice names every skipped or canceled car, with that station's own part.
+7. A scan that repeats its car's last one, or is dated before it and isn't `line`, never changes the
+   lanes, the painted order, the gaps or the advice.
 
 ## Other rules
-- Scans count in the order of their lines. Their times only drive the countdowns, and a time in the
-  future counts as now.
+- Scans of different cars count in the order of their lines. In the countdowns, a time in the future
+  counts as now.
+- A scan that's both a repeat and dated too early is listed as a repeat. Any scan of a built car is
+  listed as "already built". The age of the last scan, in the header, leaves out those that are ignored.
 - A scan is believed even if earlier ones were missed, so a lane can be overfull. A body that never
   had a `paint` scan isn't in the painted order, and nor is one that's in repair or taken out.
 - If a `line` scan is missed, the body stays in its lane, and its slot shows as skipped, until someone

@@ -13,6 +13,8 @@ pub type Decision = skip | cancel
 
 pub data Status {
   place: Place = :unpainted,
+  // The time on its last scan that counted.
+  scanned: Moment? = none,
   is_acknowledged: Bool = false,
   is_canceled: Bool = false,
 }
@@ -37,6 +39,12 @@ pub type Floor {
 
   // And the line has passed no slot unless a later car is built.
   claim @line_at == 0 or @cars[@line_at - 1].place is :built
+
+  // A body has a place once it's scanned, and its time on the conveyor runs from that scan.
+  claim every car in @cars { (car.place is :unpainted) == (car.scanned is none) }
+  claim every car in @cars {
+    if car.place is :conveyor(since) { car.scanned == since }
+  }
 
   // Only building or canceling a car takes it off the list.
   claim every method { keeps_skipped(old self, self) }
@@ -91,10 +99,12 @@ pub fn Floor.new(car_count: Size, lane_count: Size) -> Floor {
 // A floor that has only had this one's decisions.
 pub fn Floor.without_scans(self) -> Floor {
   claim result.cars.size == @cars.size and result.lanes.size == @lanes.size
-  claim every slot, car in @cars { result.cars[slot] == Status { ..car, place: :unpainted } }
+  claim every slot, car in @cars {
+    result.cars[slot] == Status { ..car, place: :unpainted, scanned: none }
+  }
 
   Floor {
-    cars: @cars.map(car => Status { ..car, place: :unpainted }),
+    cars: @cars.map(car => Status { ..car, place: :unpainted, scanned: none }),
     lanes: List.filled(@lanes.size, List<Slot>()),
   }
 }
@@ -154,6 +164,8 @@ pub fn Floor.skipped(self) -> List<Slot> {
 pub table Refusal | message: Str {
   already_built   | "that car is already built"
   no_such_lane    | "there's no such lane"
+  repeated        | "it repeats that car's last scan"
+  outdated        | "it's dated before that car's last scan"
 }
 
 spec fn place_after(checkpoint: Checkpoint, time: Moment) -> Place {
@@ -163,6 +175,16 @@ spec fn place_after(checkpoint: Checkpoint, time: Moment) -> Place {
     :out => :out
     :lane(lane) => :lane(lane)
     :line => :built
+  }
+}
+
+fn is_repeat(place: Place, checkpoint: Checkpoint) -> Bool {
+  match checkpoint {
+    :paint => place is :conveyor(_)
+    :repair => place is :repair
+    :out => place is :out
+    :lane(lane) => place == :lane(lane)
+    :line => place is :built
   }
 }
 
@@ -179,10 +201,18 @@ pub fn Floor.scan(edit self, slot: Slot, checkpoint: Checkpoint, time: Moment) {
   claim (@cars[slot].place is :built) == ((old @cars)[slot].place is :built or checkpoint is :line)
   claim @cars[slot].is_acknowledged == (old @cars)[slot].is_acknowledged
 
-  // A scan is believed, unless the car is built or there's no such lane.
+  // A scan is believed, unless the car is built, there's no such lane, it repeats the car's last
+  // one, or it's older than that and isn't `line`.
+  spec car = (old @cars)[slot]
   claim fails
-    == ((old @cars)[slot].place is :built or (checkpoint is :lane(lane) and lane >= @lanes.size))
-  claim if succeeds { @cars[slot].place == place_after(checkpoint, time) }
+    == (car.place is :built
+      or (checkpoint is :lane(lane) and lane >= @lanes.size)
+      or (car.scanned is some(last)
+        and (car.place == place_after(checkpoint, last)
+          or (time < last and checkpoint is not :line))))
+  claim if succeeds {
+    @cars[slot].place == place_after(checkpoint, time) and @cars[slot].scanned == time
+  }
 
   // The body leaves its queue and joins the back of its new one. The others keep their order.
   claim @lanes.size == old @lanes.size
@@ -231,6 +261,12 @@ pub fn Floor.scan(edit self, slot: Slot, checkpoint: Checkpoint, time: Moment) {
   if checkpoint is :lane(lane) and lane >= @lanes.size { fail Refusal.no_such_lane }
 
   place = @cars[slot].place
+  if is_repeat(place, checkpoint) { fail Refusal.repeated }
+  if checkpoint is not :line and @cars[slot].scanned is some(last) and time < last {
+    fail Refusal.outdated
+  }
+
+  @cars[slot].scanned = time
   if place is :conveyor(_) { remove_body(edit @conveyor, slot) }
   if place is :lane(lane) { remove_body(edit @lanes[lane], slot) }
 

@@ -44,15 +44,17 @@ fn scanned_car(step: Step) -> Slot? {
   }
 }
 
-// The last scan of each car that's never built, in the order that they happened.
+// The last scan that counted of each car that's never built, in the order that they happened.
 fn last_scans(steps: [Step]) -> List<Step> {
   var scans = List<Step>()
-  for car in 0..few_cars {
-    if steps.any(step => step is :build(built) and built == car) { continue }
-    if steps.last_where(step => scanned_car(step) == car) is some(step) { scans.push(step) }
+  for step in steps {
+    car = scanned_car(step) else continue
+    if scans.has(step) or steps.any(other => other is :build(built) and built == car) { continue }
+    scans.retain(scan => scanned_car(scan) != car)
+    scans.push(step)
   }
 
-  scans.sorted_by(scan => steps.find_last_where(step => step == scan) else 0)
+  scans
 }
 
 test "each queue holds the bodies that were last scanned into it, in order" (steps: List<Step>) {

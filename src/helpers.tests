@@ -20,17 +20,17 @@ pub type Step =
 
 pub fn take_step(edit floor: Floor, step: Step) {
   match step {
-    :paint(car) => scan_unless_built(edit floor, car, :paint)
-    :repair(car) => scan_unless_built(edit floor, car, :repair)
-    :out(car) => scan_unless_built(edit floor, car, :out)
-    :enter(car, lane) => scan_unless_built(edit floor, car, :lane(lane))
-    :build(car) => scan_unless_built(edit floor, car, :line)
+    :paint(car) => scan_or_ignore(edit floor, car, :paint)
+    :repair(car) => scan_or_ignore(edit floor, car, :repair)
+    :out(car) => scan_or_ignore(edit floor, car, :out)
+    :enter(car, lane) => scan_or_ignore(edit floor, car, :lane(lane))
+    :build(car) => scan_or_ignore(edit floor, car, :line)
     :decide(car, decision) => floor.decide(car, decision)
   }
 }
 
-fn scan_unless_built(edit floor: Floor, car: Slot, checkpoint: Checkpoint) {
-  floor.scan(car, checkpoint, start) catch :already_built {}
+fn scan_or_ignore(edit floor: Floor, car: Slot, checkpoint: Checkpoint) {
+  floor.scan(car, checkpoint, start) catch :already_built | :repeated {}
 }
 
 pub fn floor_after(steps: [Step]) -> Floor {

@@ -1,5 +1,6 @@
 // These tests run the real main on a simulated machine, where waiting takes no time.
 import sim
+import time
 import extra/tui
 import server/scenarios {
   HostProcess, becomes_true, read_file, run_command, start_command, write_file,
@@ -258,9 +259,10 @@ fn with_six_cars(body: fn()) {
 // Takes scans such as "06:00:00 K1 paint, 06:02:00 K1 lane 2", of a day that's past. A monitor
 // that's running has time to read each one.
 fn add_scans(scans: Str) {
+  yesterday = time.date(Clock.now() - 24h)
   for scan in scans.split(',') {
     log = read_file("shift/scans.log") else ""
-    write_file("shift/scans.log", "{log}1999-01-07T{scan.trim().replace(" K", "Z K")}\n")
+    write_file("shift/scans.log", "{log}{yesterday}T{scan.trim().replace(" K", "Z K")}\n")
     scenarios.wait(600ms)
   }
 }
