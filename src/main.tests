@@ -320,3 +320,52 @@ test "a body that's scanned out can rejoin its lane, and an equal time isn't lat
     }
   })
 }
+
+test "a key that was meant for a car that has just been built doesn't decide on the next"
+    with scenarios {
+  with_six_cars(() => {
+    monitor = monitor_after("06:00:00 K3 line")
+    add_scans("06:01:00 K1 line")
+    expect reads(monitor, "skipped: 1")
+    scenarios.wait(500ms)
+    monitor.type_text("a")
+    scenarios.wait(3s)
+    expect saved_decisions().is_empty() and reads(monitor, "The list has changed")
+
+    monitor.type_text("a")
+    expect shows(monitor, "Acknowledged that 2 (K2)") and saved_decisions() == ["K2 skip"]
+  })
+}
+
+test "there's no wait after the planner's own decision, even if the disk fails to sync it"
+    with scenarios {
+  sync_fails = each(false, true)
+  with_six_cars(() => {
+    monitor = monitor_after("06:00:00 K3 line")
+    if sync_fails {
+      scenarios.main_host().edit_disk(disk => disk.syncs_before_failure = 1)
+    }
+
+    monitor.type_text("cy")
+    scenarios.wait(500ms)
+    scenarios.main_host().edit_disk(disk => disk.syncs_before_failure = none)
+    monitor.type_text("a")
+    expect shows(monitor, "Acknowledged that 2 (K2)")
+    expect saved_decisions() == ["K1 cancel", "K2 skip"]
+  })
+}
+
+test "a question closes when its car's gap does, and y then saves nothing" with scenarios {
+  key = each("a", "c")
+  with_six_cars(() => {
+    monitor = monitor_after("06:00:00 K1 line, 06:00:00 K2 repair, 06:00:00 K3 lane 1")
+    monitor.type_text(key)
+    expect shows(monitor, "2 (K2)?")
+    add_scans("06:00:30 K2 lane 2")
+    expect not reads(monitor, "2 (K2)?") and reads(monitor, "2 (K2) no longer has a gap")
+
+    monitor.type_text("y")
+    scenarios.wait(1s)
+    expect saved_decisions().is_empty() and reads(monitor, "RELEASE LANE 2: 2 (K2) ╭")
+  })
+}
