@@ -76,6 +76,10 @@ fn decide(path: Path, app: App, ruling: Ruling) -> Outcome {
     saved == ruling and app.floor.is_owed(saved.slot)
   }
 
+  claim before folder.save_ruling(_, _, saved, _) {
+    any row in app.forecast.watch_list { row.slot == saved.slot }
+  }
+
   claim if result is :done(_) { folder.save_ruling returned _ }
 
   car = app.car_name(ruling.slot)

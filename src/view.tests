@@ -1,8 +1,11 @@
 // A Session runs the view with no terminal.
+import random
+import tasks
 import time
 import ./helpers { numbered_plan, start }
 import ./plant { Plant }
 
+const up = "\x1b[A"
 const down = "\x1b[B"
 const left = "\x1b[D"
 const right = "\x1b[C"
@@ -333,4 +336,57 @@ test "the screen only offers a car that it draws in front, and lists each skippe
       expect rows.size <= 1 and not rows.any(row => row.contains("acknowledged"))
     }
   }
+}
+
+fn Desk.lists(self, slot: Slot) -> Bool { @app.forecast.watch_list.any(row => row.slot == slot) }
+
+// Each seed stands for a long run, since it takes several moves to get a key wrong.
+test "keys only decide on a listed car, and wait whenever the chosen one leaves" (seed: u64) {
+  var rng = random.new(seed), wait = 0s
+  var desk = desk_after("K3 line, K4 repair, K5 repair, K6 out")
+  _ = desk.text()
+  for _ in 0..40 {
+    (chosen, asked) = (desk.screen.cursor.slot, desk.screen.confirming)
+    moved = if rng.below(3) > 0 and chosen is some(slot) { slot } else { rng.below(12) }
+    match rng.below(11) {
+      0 => desk.scan("K{moved + 1} line")
+      1 => desk.scan("K{moved + 1} lane {rng.below(2) + 1}")
+      2 => desk.scan("K{moved + 1} repair")
+      3 => desk.decide("K{moved + 1} cancel")
+      4 | 5 => {
+        pause = 500ms * (1 + rng.below(4))
+        _ = tasks.sleep(pause)
+        wait -= pause
+      }
+      6 => {
+        _ = desk.press([up, down][rng.below(2)])
+        wait = 0s
+      }
+      7 => {
+        _ = desk.press("y")
+        expect desk.screen.request.take() == asked.map(ruling => Request.decide(ruling))
+        continue
+      }
+      else => if asked is none {
+        desk.screen.outcome = none
+        text = desk.press(["a", "c"][rng.below(2)])
+        expect text.contains("The list has changed") == (wait > 0s)
+        expect desk.take_ruling()?.slot == if wait > 0s { none } else { chosen }
+      }
+    }
+
+    text = desk.text()
+    expect desk.screen.request is none
+    if chosen is some(slot) and not desk.lists(slot) { wait = 2s }
+    if asked is some(ruling) {
+      name = desk.app.car_name(ruling.slot)
+      expect text.contains("{name}?") == desk.lists(ruling.slot)
+      expect desk.lists(ruling.slot) or text.contains("Not saved: {name}")
+    }
+  }
+}
+
+// The decision that's been requested, or else the one that's being asked about.
+fn Desk.take_ruling(edit self) -> Ruling? {
+  if @screen.request.take() is some(:decide(ruling)) { ruling } else { @screen.confirming }
 }
