@@ -1,9 +1,6 @@
 # Notes
 
 ## Open questions
-- **Should a key be refused if the list has just changed?** Here, if the chosen car is built, the cursor
-  goes to the next, and `a` acknowledges that one at once. And `y` still decides on a car whose gap
-  closed while the question was open.
 - **How long can a lane get?** Here its row is cut at the screen's edge, along with its count, after
   about nine bodies on 80 columns. With 100,000 bodies in one lane, each key waits some 4 s.
 
@@ -19,6 +16,7 @@
 6. A station's notice names every skipped or canceled car, with that station's own part.
 7. A scan that repeats its car's last one, or is dated before it and isn't `line`, never changes the
    lanes, the painted order, the gaps or the advice.
+8. No decision is saved for a car that the screen had already taken off the list.
 
 ## Other rules
 - Scans of different cars count in the order of their lines. In the countdowns, a time in the future
@@ -58,7 +56,11 @@
 - A `line` scan that's dated in the future stops the countdowns until that time or the next slot's build.
 - A canceled body at the front of a lane is recommended first, to be taken out (`out`). If it's
   scanned at the line anyway, it counts as built.
-- Only a car on the watch list can be skipped or canceled from the screen.
+- Only a car on the watch list can be skipped or canceled from the screen. The logs are read again
+  just before saving, so that goes for a car that left too recently for the screen to show it.
+- The 2 s wait starts when the chosen car leaves, even if another list is shown, and starts again if the
+  next one leaves too. Another planner's cancel starts it like a scan.
+- The message about a refused key or a closed question stays until the next message.
 - A decision that can't get its turn at decisions.log within 2 s isn't saved, and the screen says so.
 - If the disk fails once a decision is in the log, it's in force, and the planner who made it is warned
   that a power loss could undo it.

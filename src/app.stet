@@ -24,6 +24,9 @@ pub type App {
   // What the screen reads is never older than the floor that it draws.
   claim @forecast == Forecast.new(@floor, @plant, @now)
   claim @misplaced == order.misplaced(@floor.painted)
+  claim every row in @forecast.watch_list {
+    row.slot < @floor.cars.size and @floor.is_owed(row.slot)
+  }
 
   claim @floor.cars.size == @plan.cars.size and @floor.lanes.size == @plant.lanes
 
@@ -98,6 +101,8 @@ pub fn App.read_decisions(edit self, contents: [u8]) {
 
 // As in "12 (K1012)".
 pub fn App.car_name(self, slot: Slot) -> Text { "{slot_number(slot)} ({@plan.cars[slot].id})" }
+
+pub fn App.is_listed(self, slot: Slot) -> Bool { @forecast.watch_list.any(row => row.slot == slot) }
 
 pub fn App.has_log_lost_lines(self) -> Bool {
   @scans.has_lost_lines() or @decisions.has_lost_lines()

@@ -62,6 +62,14 @@ fn carry_out(path: Path, edit app: App, edit screen: Screen, request: Request) {
   // A decided car's row moves or goes, and the cursor is left on the next one.
   if request is :decide(_) and screen.outcome is some(:done(_)) { screen.cursor.slot = none }
   catch_up(path, edit app, edit screen)
+
+  // A cancel that took effect though its save failed is the planner's own too, so the keys don't
+  // wait.
+  if request is :decide(Ruling { slot, decision: :cancel })
+      and screen.outcome is some(:in_doubt(_))
+      and app.floor.cars[slot].is_canceled {
+    screen.cursor.slot = none
+  }
 }
 
 fn save_notices(path: Path, app: App) -> Outcome {
@@ -82,14 +90,15 @@ fn decide(path: Path, app: App, ruling: Ruling) -> Outcome {
 
   claim if result is :done(_) { folder.save_ruling returned _ }
 
+  if not app.is_listed(ruling.slot) { return view.unlisted(app, ruling.slot) }
+
   car = app.car_name(ruling.slot)
-  if not app.floor.is_owed(ruling.slot) { return :failed("{car} is already built or canceled.") }
   folder.save_ruling(path, app.plan, ruling, app.now) catch e {
     if not folder.may_have_ruling(path, app.plan, ruling, app.now) {
       return :failed("Not saved: {e}")
     }
 
-    return :failed("The decision on {car} may be in force, but a power loss could undo it: {e}")
+    return :in_doubt("The decision on {car} may be in force, but a power loss could undo it: {e}")
   }
 
   match ruling.decision {

@@ -369,3 +369,28 @@ test "a question closes when its car's gap does, and y then saves nothing" with 
     expect saved_decisions().is_empty() and reads(monitor, "RELEASE LANE 2: 2 (K2) ╭")
   })
 }
+
+test "y saves nothing if the gap has closed since the logs were last read" with scenarios {
+  with_plan(() => {
+    scans = "{Clock.now()} K1 repair\n{Clock.now()} K2 repair\n"
+    write_file("shift/scans.log", scans)
+    monitor = start_monitor()
+    monitor.type_text("a")
+    expect shows(monitor, "Skip 1 (K1)?")
+    write_file("shift/scans.log", "{scans}{Clock.now()} K1 lane 1\n")
+    monitor.type_text("ycy")
+    expect shows(monitor, "The list has changed") and saved_decisions().is_empty()
+  })
+}
+
+test "a question closes when another planner cancels its car" with scenarios {
+  with_six_cars(() => {
+    (first, second) = (monitor_after("06:00:00 K3 line"), start_monitor())
+    first.type_text("c")
+    expect shows(first, "Cancel 1 (K1)?")
+    second.type_text("cy")
+    expect shows(first, "1 (K1) is already canceled")
+    first.type_text("ya")
+    expect shows(first, "The list has changed") and saved_decisions() == ["K1 cancel"]
+  })
+}

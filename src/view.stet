@@ -13,18 +13,37 @@ const alarm = Style { color: :red, bold: true }
 
 const message_time = 5s
 
+// For this long after the chosen car has left the list, a key may still be meant for it.
+const time_to_notice = 2s
+
 // A shorter screen leaves out the painted order, so that the lists still have room.
 const rows_for_everything = 20
 
 // What the planner has asked for, which main carries out.
 pub type Request = decide(Ruling) | save_notices
 
-pub type Outcome = done(Text) | failed(Text)
+pub type Outcome = done(Text) | failed(Text) | in_doubt(Text)
+
+// Says why nothing can be decided for a car that has left the list.
+pub fn unlisted(app: App, slot: Slot) -> Outcome {
+  car = app.floor.cars[slot]
+  reason = if car.place is :built {
+    "is already built"
+  } else if car.is_canceled {
+    "is already canceled"
+  } else {
+    "no longer has a gap"
+  }
+
+  :failed("Not saved: {app.car_name(slot)} {reason}, so it has left the list.")
+}
 
 // The state of the interface.
 pub data Screen {
   tab: Size = 0,
   cursor: Cursor = Cursor {},
+  // Until then, the keys that decide on a car are refused.
+  wait_ends: MonotonicTime = MonotonicTime.distant_past(),
   misplaced_row: Size = 0,
   confirming: Ruling? = none,
   request: Request? = none,
@@ -36,6 +55,12 @@ pub data Screen {
 
 // This runs again after every key or timer, so change the state only inside a handler.
 pub fn show(app: App, edit screen: Screen) {
+  let_go_of_unlisted(app, edit screen)
+  ui.intercept_keys(event => {
+    if event is :key(:up | :down, _) { screen.wait_ends = MonotonicTime.distant_past() }
+    false
+  })
+
   ui.with_size((columns, rows) => {
     header(app)
     advice_banner(app)
@@ -55,6 +80,19 @@ pub fn show(app: App, edit screen: Screen) {
   if ui.is_pressed(:char('s'), help: save_help) { screen.request = :save_notices }
   if ui.is_pressed(:char('q'), help: "quit") { ui.quit() }
   if screen.confirming is some(ruling) { confirm(app, edit screen, ruling) }
+}
+
+// This needs no handler, since it does nothing the second time.
+fn let_go_of_unlisted(app: App, edit screen: Screen) {
+  if screen.cursor.slot is some(slot) and not app.is_listed(slot) {
+    screen.cursor.slot = none
+    screen.wait_ends = Clock.monotonic() + time_to_notice
+  }
+
+  if screen.confirming is some(ruling) and not app.is_listed(ruling.slot) {
+    screen.outcome = unlisted(app, ruling.slot)
+    screen.confirming = none
+  }
 }
 
 fn header(app: App) {
@@ -125,7 +163,7 @@ fn tabbed_lists(app: App, edit screen: Screen) {
   match screen.tab {
     0 => {
       lists.watch_list(app, edit screen.cursor)
-      if screen.cursor.slot is some(slot) { decision_keys(app, edit screen, slot) }
+      decision_keys(app, edit screen)
     }
     1 => lists.misplaced(app, edit screen.misplaced_row)
     else => lists.bad_entries(app)
@@ -134,7 +172,16 @@ fn tabbed_lists(app: App, edit screen: Screen) {
 
 // Acknowledging a skip only records what has happened. The others can't be undone, so they ask
 // first.
-fn decision_keys(app: App, edit screen: Screen, slot: Slot) {
+fn decision_keys(app: App, edit screen: Screen) {
+  if Clock.monotonic() < screen.wait_ends {
+    if ui.is_pressed(:char('a')) or ui.is_pressed(:char('c')) {
+      screen.outcome = :failed("The list has changed, so that key did nothing.")
+    }
+
+    return
+  }
+
+  slot = screen.cursor.slot else return
   skip = Ruling { slot, decision: :skip }
   if not app.floor.is_skipped(slot) {
     if ui.is_pressed(:char('a'), help: "skip this slot") { screen.confirming = skip }
@@ -172,7 +219,7 @@ fn outcome_line(edit screen: Screen) {
       ui.label(text, style: Style { color: :green })
       if ui.after(text, message_time) { screen.outcome = none }
     }
-    some(:failed(text)) => ui.text(text, style: alarm)
+    some(:failed(text) | :in_doubt(text)) => ui.text(text, style: alarm)
     none => {}
   }
 }

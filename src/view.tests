@@ -149,12 +149,19 @@ test "a skipped slot is acknowledged at once, but a gap is only skipped after y"
   expect desk.screen.request == :decide(Ruling { slot: 2, decision: :skip })
 }
 
-test "y answers for the car that was asked about, even if the list has changed" {
-  var desk = desk_after("K3 line")
-  expect desk.press("c").contains("Cancel 1 (K1)?")
+test "y answers for the car that was asked about, even if others have left the list" {
+  var desk = desk_after("K4 line")
+  expect desk.press("{down}c").contains("Cancel 2 (K2)?")
   desk.scan("K1 line")
   _ = desk.press("y")
-  expect desk.screen.request == :decide(Ruling { slot: 0, decision: :cancel })
+  expect desk.screen.request == :decide(Ruling { slot: 1, decision: :cancel })
+}
+
+test "the keys wait even if the chosen car left while another list was shown" {
+  var desk = desk_after("K3 line")
+  _ = desk.press(right)
+  desk.scan("K1 line")
+  expect desk.press("{left}a").contains("The list has changed") and desk.screen.request is none
 }
 
 test "nothing can be decided while the watch list is hidden or empty" {
