@@ -397,3 +397,20 @@ test "keys only decide on a listed car, and wait whenever the chosen one leaves"
 fn Desk.take_ruling(edit self) -> Ruling? {
   if @screen.request.take() is some(:decide(ruling)) { ruling } else { @screen.confirming }
 }
+
+fn desk_with_lanes(lanes: plant.Count, depth: plant.Count, car_count: Size = 200) -> Desk {
+  Desk { app: App.new(numbered_plan(car_count), Plant { lanes, depth, takt: 60s, travel: 3m }) }
+}
+
+fn large_plant() -> Desk {
+  var desk = desk_with_lanes(10, 15)
+  for slot in 0..140 { desk.scan("K{slot + 1} lane {10 - slot % 10}") }
+  desk
+}
+
+test "a large plant's recommended lane is in view, with its last body and its count" {
+  var desk = large_plant()
+  text = desk.text()
+  expect text.contains("RELEASE LANE 10: 1 (K1)")
+  expect text.contains("◀ Lane 10 │ 1 11 21 31 41 51 61 71 … 131 │ 14/15")
+}
