@@ -26,13 +26,14 @@ fn Desk.scan(edit self, scans: Str) {
   @app.read_scans(@scans)
 }
 
+fn Desk.frame(edit self) -> tui.Frame {
+  @app.refresh(@now)
+  @session.render((edit provider) => with ui.View = edit provider { show(@app, edit @screen) })
+}
+
 // Returns the screen, with each run of spaces as one.
 fn Desk.text(edit self) -> Text {
-  @app.refresh(@now)
-  frame =
-    @session.render((edit provider) => with ui.View = edit provider { show(@app, edit @screen) })
-
-  frame.text().lines().map(line => line.words().list().join(" ")).join("\n")
+  @frame().text().lines().map(line => line.words().list().join(" ")).join("\n")
 }
 
 // Returns the screen after the keys.
@@ -413,4 +414,60 @@ test "a large plant's recommended lane is in view, with its last body and its co
   text = desk.text()
   expect text.contains("RELEASE LANE 10: 1 (K1)")
   expect text.contains("◀ Lane 10 │ 1 11 21 31 41 51 61 71 … 131 │ 14/15")
+}
+
+test "a lane of any length shows its last body, its count and all the front bodies that fit" (
+  seed: u64,
+) {
+  var rng = random.new(seed)
+  (depth, count) = (1 + rng.below(30), rng.below(31))
+  (car_count, body_width) = [(99, 5), (100, 6), (1000, 7)][rng.below(3)]
+  var desk = desk_with_lanes(1 + rng.below(12), depth, car_count)
+  bodies = List.filled_by(count, slot => "{slot + 1}")
+  for body in bodies { desk.scan("K{body} lane 1") }
+
+  narrowest = 50 + rng.below(100)
+  for columns in narrowest..narrowest + body_width {
+    desk.session.resize((columns, 24))
+    text = desk.frame().text()
+    [_, _, places, ending, _] =
+      text.lines()[3].split_text("│").list() else panic("it's cut: {text}")
+    expect ending.starts_with(" {count}/{depth}") and not ending.contains("…")
+    expect ending.contains("overfull") == (count > depth)
+
+    // The last column may be the scroll bar's.
+    bar_width = Int(desk.app.plant.lanes > 6)
+    spare = ending.char_count() - ending.replace("┃", "").trim_end().size - bar_width
+    drawn = places.words().map(word => copy word)
+    if drawn.find("…") is some(front) {
+      expect drawn == bodies[..front] + ["…", bodies[count - 1]]
+      expect spare < body_width and places.char_count() + spare < count * body_width
+    } else {
+      expect drawn == bodies + List.filled(drawn.size - count, "·")
+      expect drawn.size == max(depth, count) or (drawn.size < depth and spare < body_width)
+    }
+  }
+}
+
+test "until Tab is pressed, the lane that the advice names is in view" (seed: u64) {
+  (page_up, page_down, wheel_on_lanes) = ("\x1b[5~", "\x1b[6~", "\x1b[<65;20;5M")
+  keys = [up, down, left, right, page_up, page_down, wheel_on_lanes]
+  var rng = random.new(seed), desk = desk_with_lanes(12, 3, car_count: 40), next = 1
+  for _ in 0..30 {
+    match rng.below(7) {
+      0 | 1 => desk.scan("K{next + rng.below(4) / 3} lane {1 + rng.below(12)}")
+      2 => {
+        desk.scan("K{next} line")
+        next += 1
+      }
+      3 => desk.decide("K{next} cancel")
+      4 => desk.session.resize((80, 12 + rng.below(40)))
+      else => desk.session.send_keys(keys[rng.below(keys.size)])
+    }
+
+    text = desk.text()
+    for lane in 1..=12 {
+      expect text.contains("◀ Lane {lane} ") == text.contains("LANE {lane}:")
+    }
+  }
 }
