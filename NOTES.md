@@ -1,8 +1,7 @@
 # Notes
 
 ## Open questions
-- **How long can a lane get?** Here its row is cut at the screen's edge, along with its count, after
-  about nine bodies on 80 columns. With 100,000 bodies in one lane, each key waits some 4 s.
+None.
 
 ## Rules that must always hold
 1. I'm only told to release a car that's at the front of its lane.
@@ -68,5 +67,9 @@
   if the machine's zone is unknown.
 - While a log can't be read, the screen says that it's out of date, and nothing can be saved. That
   includes one that has gone missing since it had lines.
+- A lane's row keeps as many empty places as fit. An overfull one always says "overfull" after its count,
+  and asks whether a scan was missed if there's room left.
+- Until Tab is pressed, the advised lane can't be scrolled out of view, even by the mouse or while no list
+  is shown. It comes back at the next Tab, or when a list appears and takes the arrows.
 - There can be 1 to 1,000 lanes, of 1 to 1,000 bodies each. Speed with thousands of bodies in one lane
   doesn't matter.

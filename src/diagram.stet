@@ -7,42 +7,67 @@ import ./floor { Lane }
 import ./plan { Slot, slot_number }
 
 const faint = Style { dim: true }
+const warning = Style { color: :red }
 const label_width = 11
 
-pub fn lanes(app: App, max_rows: Size) {
+// The lane that the advice names is kept in view, unless the planner is browsing.
+pub fn lanes(app: App, columns: Size, max_rows: Size, is_browsing: Bool) {
   ui.panel("Holding lanes, front at left (* skipped, x canceled)", height: :fit, () => {
     rows = min(app.floor.lanes.size, max_rows)
     scrolls = rows < app.floor.lanes.size
+    width = columns - 3  // less the borders, and the column that's kept for a scroll bar
+    if not is_browsing and advised_lane(app) is some(lane) {
+      (first, end) = ui.visible_items("lanes")
+      if not (first <= lane < end) { ui.scroll_to("lanes", lane) }
+    }
+
     ui.scroll_list(
       "lanes",
       app.floor.lanes.size,
       takes_focus: scrolls,
       height: :fixed(rows),
-      lane => { ui.styled_text(lane_row(app, lane), wraps: false) },
+      lane => { ui.styled_text(lane_row(app, lane, width), wraps: false) },
     )
 
     ui.styled_text(conveyor_row(app), wraps: false)
   })
 }
 
-fn lane_row(app: App, lane: Lane) -> List<Run> {
+fn advised_lane(app: App) -> Lane? {
+  if app.forecast.advice is :release(lane, _) | :take_out(lane, _) { lane } else { none }
+}
+
+fn lane_row(app: App, lane: Lane, width: Int) -> List<Run> {
   bodies = app.floor.lanes[lane]
-  var runs: List<Run> = [lane_label(app, lane), Run { text: "│", style: faint }]
-  for slot in bodies { runs.append(body(app, slot)) }
-  for _ in bodies.size..app.plant.depth {
-    runs.push(Run { text: " {"·".pad_start(number_width(app) + 1)} ", style: faint })
+  is_overfull = bodies.size > app.plant.depth
+  start: List<Run> = [lane_label(app, lane), Run { text: "│", style: faint }]
+  var end: List<Run> = [Run { text: " │ {bodies.size}/{app.plant.depth}", style: faint }]
+  if is_overfull { end.push(Run { text: " overfull", style: warning }) }
+
+  runs = start + places(app, bodies, width - width_of(start + end)) + end
+  hint = Run { text: ": was a scan missed?", style: warning }
+  if is_overfull and width_of(runs + [hint]) <= width { runs + [hint] } else { runs }
+}
+
+fn width_of(runs: [Run]) -> Int { runs.sum(run => run.text.char_count()) }
+
+// To fit, it drops empty places, and then the bodies just in front of the last.
+fn places(app: App, bodies: [Slot], width: Int) -> List<Run> {
+  empty = Run { text: " {"·".pad_start(number_width(app) + 1)} ", style: faint }
+  place_width = width_of([empty])
+  room = max(width / place_width, 1)
+  if bodies.size <= room {
+    empties = max(min(app.plant.depth, room) - bodies.size, 0)
+    return bodies.flat_map(slot => body(app, slot)) + List.filled(empties, empty)
   }
 
-  runs.push(Run { text: " │ {bodies.size}/{app.plant.depth}", style: faint })
-  if bodies.size > app.plant.depth {
-    runs.push(Run { text: " overfull: was a scan missed?", style: Style { color: :red } })
-  }
-
-  runs
+  ellipsis = Run { text: " …" }
+  front = bodies[..max((width - width_of([ellipsis])) / place_width - 1, 0)]
+  front.flat_map(slot => body(app, slot)) + [ellipsis] + body(app, bodies[bodies.size - 1])
 }
 
 fn lane_label(app: App, lane: Lane) -> Run {
-  is_chosen = app.forecast.advice is :release(chosen, _) | :take_out(chosen, _) and chosen == lane
+  is_chosen = advised_lane(app) == lane
   text = "{if is_chosen { "◀" } else { " " }} {"Lane {lane + 1}".pad_end(label_width - 2)}"
   Run { text, style: if is_chosen { Style { color: :green, bold: true } } else { Style {} } }
 }

@@ -45,6 +45,7 @@ pub data Screen {
   // Until then, the keys that decide on a car are refused.
   wait_ends: MonotonicTime = MonotonicTime.distant_past(),
   misplaced_row: Size = 0,
+  has_tabbed_to_lanes: Bool = false,
   confirming: Ruling? = none,
   request: Request? = none,
   outcome: Outcome? = none,
@@ -64,7 +65,9 @@ pub fn show(app: App, edit screen: Screen) {
   ui.with_size((columns, rows) => {
     header(app)
     advice_banner(app)
-    diagram.lanes(app, max(rows / 4, 1))
+    lane_rows = max(rows / 4, 1)
+    follow_tab_key(edit screen, lanes_scroll: app.floor.lanes.size > lane_rows)
+    diagram.lanes(app, columns, lane_rows, screen.has_tabbed_to_lanes)
     if rows >= rows_for_everything { diagram.painted_order(app, columns) }
     tabbed_lists(app, edit screen)
     warnings(app, screen)
@@ -93,6 +96,23 @@ fn let_go_of_unlisted(app: App, edit screen: Screen) {
     screen.outcome = unlisted(app, ruling.slot)
     screen.confirming = none
   }
+}
+
+// The focus alone doesn't tell whether Tab was pressed, since the lanes get it while there's no
+// list.
+fn follow_tab_key(edit screen: Screen, lanes_scroll: Bool) {
+  if not lanes_scroll { screen.has_tabbed_to_lanes = false }
+  if screen.confirming is not none { return }
+
+  are_lanes_focused = ui.has_focus("lanes")
+  if ui.has_changed("lanes' focus", "{are_lanes_focused}") and not are_lanes_focused {
+    screen.has_tabbed_to_lanes = false
+  }
+
+  ui.intercept_keys(event => {
+    if event is :key(:tab, _) { screen.has_tabbed_to_lanes = not screen.has_tabbed_to_lanes }
+    false
+  })
 }
 
 fn header(app: App) {

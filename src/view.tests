@@ -435,13 +435,13 @@ test "a lane of any length shows its last body, its count and all the front bodi
     expect ending.starts_with(" {count}/{depth}") and not ending.contains("…")
     expect ending.contains("overfull") == (count > depth)
 
-    // The last column may be the scroll bar's.
-    bar_width = Int(desk.app.plant.lanes > 6)
-    spare = ending.char_count() - ending.replace("┃", "").trim_end().size - bar_width
+    // The last column is kept for a scroll bar.
+    spare = ending.char_count() - ending.replace("┃", "").trim_end().size - 1
     drawn = places.words().map(word => copy word)
     if drawn.find("…") is some(front) {
       expect drawn == bodies[..front] + ["…", bodies[count - 1]]
-      expect spare < body_width and places.char_count() + spare < count * body_width
+      expect spare < body_width
+      expect places.trim_suffix(" ").char_count() + spare < count * body_width
     } else {
       expect drawn == bodies + List.filled(drawn.size - count, "·")
       expect drawn.size == max(depth, count) or (drawn.size < depth and spare < body_width)
@@ -470,4 +470,31 @@ test "until Tab is pressed, the lane that the advice names is in view" (seed: u6
       expect text.contains("◀ Lane {lane} ") == text.contains("LANE {lane}:")
     }
   }
+}
+
+test "Tab lets the advised lane be scrolled away, until Tab or a new list ends that" {
+  (has_list, comes_back_by_tab) = (each(false, true), each(false, true))
+  var desk = large_plant()
+  if has_list { desk.scan("K150 repair") }
+  expect desk.press(up).contains("◀ Lane 10")
+  expect not desk.press("{each("\t", "\x1b[Z")}{up}").contains("◀ Lane 10")
+
+  // A question only borrows the focus.
+  expect desk.press("c").contains("Cancel 150") == has_list
+  expect not desk.press("n").contains("◀ Lane 10")
+
+  desk.scan("K999 paint")
+  keys = if comes_back_by_tab { "\t" } else { "{right}{right}" }
+  expect desk.press(keys).contains("◀ Lane 10")
+  expect desk.press("{left}{up}").contains("◀ Lane 10")
+}
+
+test "a Tab that didn't reach the lanes doesn't let the advised one out of view" {
+  var desk = large_plant()
+  if each(false, true) { desk.scan("K150 repair") }
+  desk.session.resize((80, 50))
+  _ = desk.press("\t")
+  desk.session.resize((80, 24))
+  expect desk.text().contains("◀ Lane 10")
+  expect not desk.press("\t{up}").contains("◀ Lane 10")
 }
