@@ -394,3 +394,14 @@ test "a question closes when another planner cancels its car" with scenarios {
     expect shows(first, "The list has changed") and saved_decisions() == ["K1 cancel"]
   })
 }
+
+test "a scan that's dated an hour ahead is warned of, but not one that's 30 seconds ahead"
+    with scenarios {
+  (ahead, warns) = each((1h, true), (30s, false))
+  with_six_cars(() => {
+    write_file("shift/scans.log", "{Clock.now() + ahead} K1 line\n")
+    monitor = start_monitor()
+    expect reads(monitor, "Built 1 of 6")
+    expect reads(monitor, "scans.log line 1 is dated in the future") == warns
+  })
+}
