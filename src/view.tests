@@ -498,3 +498,34 @@ test "a Tab that didn't reach the lanes doesn't let the advised one out of view"
   expect desk.text().contains("◀ Lane 10")
   expect not desk.press("\t{up}").contains("◀ Lane 10")
 }
+
+test "the warning names the first scan that counted and is more than a minute ahead" (seed: u64) {
+  checkpoints = ["paint", "repair", "lane 1", "lane 3", "line"]
+  times = [0s, 60s, 60001ms, 2m, 3m, 1h].map(offset => start + offset)
+  var rng = random.new(seed), desk = Desk {}, dates = List<(Int, Moment)>()
+  for number in 1..=12 {
+    desk.now = times[rng.below(times.size)]
+    if rng.below(5) == 0 {
+      desk.scans.add("\n")
+    } else {
+      ignored = desk.app.bad_entries.size
+      desk.scan("K{rng.below(4)} {checkpoints[rng.below(checkpoints.size)]}")
+      if desk.app.bad_entries.size == ignored { dates.push((number, desk.now)) }
+    }
+
+    // The monitor's own clock may be set back too.
+    desk.now = times[rng.below(times.size)]
+    if dates.first_where(((_, date)) => date - desk.now > 60s) is some((line, _)) {
+      expect desk.text().contains("scans.log line {line} is dated in the future")
+    } else {
+      expect not desk.text().contains("future")
+    }
+  }
+}
+
+test "the warning follows its scan when the log is rewritten" {
+  var desk = desk_after("K1 line")
+  desk.now -= 1h
+  desk.app.read_scans("{time.format(desk.now)} K2 paint\n{desk.scans}")
+  expect desk.text().contains("line 2 is dated in the future")
+}
