@@ -9,13 +9,15 @@ import ./plant { Plant }
 // A line of a log that was ignored.
 pub data BadEntry { file: Text, line: logs.Line, reason: Text }
 
+pub data CountedScan { line_number: Int, time: Moment }
+
 pub type App {
   pub readonly plan: Plan,
   pub readonly plant: Plant,
   pub readonly floor: Floor,
   pub readonly misplaced: List<Misplaced> = [],
   pub readonly bad_entries: List<BadEntry> = [],
-  pub readonly last_scan: Moment? = none,
+  pub readonly counted_scans: List<CountedScan> = [],
   pub readonly scans: Follower = Follower.new(),
   pub readonly decisions: Follower = Follower.new(),
   pub readonly now: Moment,
@@ -46,6 +48,7 @@ pub fn App.read_scans(edit self, contents: [u8]) {
   line_was_at = @floor.line_at
   if news.starts_over {
     @floor = @floor.without_scans()
+    @counted_scans.clear()
     @bad_entries.retain(entry => entry.file != "scans.log")
   }
 
@@ -56,7 +59,7 @@ pub fn App.read_scans(edit self, contents: [u8]) {
         and @floor.cars[slot].is_canceled == car.is_canceled
     }
 
-    @last_scan = apply_scan(edit @floor, @plan, line.text) catch e {
+    time = apply_scan(edit @floor, @plan, line.text) catch e {
       reason = match e {
         BadLine(problem) => problem.message
         Refusal(refusal) => refusal.message
@@ -65,6 +68,8 @@ pub fn App.read_scans(edit self, contents: [u8]) {
       @bad_entries.push(BadEntry { file: "scans.log", line, reason })
       continue
     }
+
+    @counted_scans.push(CountedScan { line_number: line.number, time })
   }
 
   if news.starts_over and @floor.line_at < line_was_at {
@@ -106,6 +111,11 @@ pub fn App.is_listed(self, slot: Slot) -> Bool { @forecast.watch_list.any(row =>
 
 pub fn App.has_log_lost_lines(self) -> Bool {
   @scans.has_lost_lines() or @decisions.has_lost_lines()
+}
+
+// The first scan that counted and is dated more than a minute from now.
+pub fn App.future_scan(self) -> CountedScan? {
+  @counted_scans.first_where(scan => scan.time > @now + 1m)
 }
 
 // Moves the clock on.

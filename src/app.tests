@@ -120,7 +120,7 @@ test "just the repeated and late scans are ignored, with the reason, and they ch
     if reason_to_ignore(scan, counted) is some(reason) {
       ignored.push((at + 1, reason))
       expect app.floor == before.floor and app.forecast == before.forecast
-      expect app.misplaced == before.misplaced and app.last_scan == before.last_scan
+      expect app.misplaced == before.misplaced and app.counted_scans == before.counted_scans
     } else {
       counted.push(scan)
     }

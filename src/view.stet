@@ -136,7 +136,7 @@ fn next_slot(app: App) -> Text {
 }
 
 fn scan_age(app: App) -> Text {
-  last = app.last_scan else return "No scans yet"
+  last = app.counted_scans.last()?.time else return "No scans yet"
   if last > app.now {
     "Last scan {words.minutes(last - app.now)} ahead"
   } else {
@@ -248,5 +248,10 @@ fn warnings(app: App, screen: Screen) {
   if screen.read_failure is some(failure) { ui.label("Out of date: {failure}", style: alarm) }
   if app.has_log_lost_lines() {
     ui.label("A log was rewritten. A restart would forget any lines that it lost.", style: alarm)
+  }
+
+  if app.future_scan() is some(scan) {
+    line = "scans.log line {scan.line_number}"
+    ui.label("{line} is dated in the future, so countdowns may stand still.", style: alarm)
   }
 }
