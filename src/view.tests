@@ -60,7 +60,7 @@ test "the lanes are drawn front first, with their free places" {
 
 test "a lane with too many bodies shows them all" {
   var desk = desk_after("K1 lane 1, K2 lane 1, K3 lane 1, K4 lane 1")
-  expect desk.text().contains("1 2 3 4 │ 4/3 overfull")
+  expect desk.text().contains("1 2 3 4 │ 4/3 overfull: was a scan missed?")
 }
 
 test "nothing is forgotten when the scans are cut short" {
