@@ -31,8 +31,8 @@ None.
   isn't read until its line ends with a line break.
 - To undo a wrong `line` scan or a decision, remove its line from the log and restart. If a log is
   rewritten while the monitor runs, each line counts where it now stands. A line that's gone still
-  counts where it stood, with a warning until it's put back. It keeps the line number that it had. So
-  moving a scan's time back only takes effect at a restart.
+  counts where it stood, with a warning until it's put back. It keeps the line number that it had.
+  A scan whose time is corrected repeats the line that's gone, so it's ignored until a restart.
 - The plan and the scans are files in one folder.
 - plan.csv is read once, at the start. Each id has to be one word, and different from the others.
 - A body is missing if a later car is ahead of it, or if it's in repair or taken out. One that's in a
