@@ -16,6 +16,11 @@ None.
 7. A scan that repeats its car's last one, or is dated before it and isn't `line`, never changes the
    lanes, the painted order, the gaps or the advice.
 8. No decision is saved for a car that the screen had already taken off the list.
+9. I'm never told to put a body into a lane that has no room, or a canceled body into any lane.
+10. The lane that ENTER names loses no slot, unless the line is on HOLD and the advice says so. It
+    never loses the slot that's held for.
+11. The screen never says WAIT and HOLD together.
+12. The entry advice is about the first body in the Arriving row, and is never stale.
 
 ## Other rules
 - Scans of different cars count in the order of their lines. In the countdowns, a time in the future
@@ -70,7 +75,15 @@ None.
   includes one that has gone missing since it had lines.
 - A lane's row keeps as many empty places as fit. An overfull one always says "overfull" after its count,
   and asks whether a scan was missed if there's room left.
-- Until Tab is pressed, the advised lane can't be scrolled out of view, even by the mouse or while no list
-  is shown. It comes back at the next Tab, or when a list appears and takes the arrows.
+- A lane can't lose a slot that's lost already, even if that's only for lack of time. Nor does it lose
+  one by shortening its countdown, as putting a skipped car behind a later one can.
+- The entry advice supposes that the body's lane scan will count, even if its `paint` scan is dated in
+  the future.
+- The lane that TAKE OUT names counts as the lane to release. The one that WAIT names isn't marked, or
+  kept in view.
+- Until Tab is pressed, the lanes that are kept in view can't be scrolled away, even by the mouse or while
+  no list is shown. They come back at the next Tab, or when a list appears and takes the arrows.
+- On a short screen the lanes give up rows, so that both lines of advice and a row of the watch list show
+  on 80 by 12.
 - There can be 1 to 1,000 lanes, of 1 to 1,000 bodies each. Speed with thousands of bodies in one lane
   doesn't matter.
