@@ -52,6 +52,17 @@ pub spec fn has_no_room(floor: Floor, depth: Int, slot: Slot) -> Bool {
     < later_in_front(floor, floor.conveyor, slot) + depth
 }
 
+pub spec fn clear_lanes(floor: Floor, slot: Slot) -> Int {
+  floor.lanes.count(bodies => not has_later(floor, bodies, slot))
+}
+
+// The room that's left beyond one whole lane, once the later cars that arrive first have theirs.
+pub spec fn spare_places(floor: Floor, depth: Int, slot: Slot) -> Int {
+  floor.lanes.sum(bodies => room(floor, depth, bodies, slot))
+    - later_in_front(floor, floor.conveyor, slot)
+    - depth
+}
+
 pub spec fn is_cut_off(floor: Floor, depth: Int, slot: Slot) -> Bool {
   has_gap(floor, slot)
     and (floor.cars[slot].place is :lane(_)

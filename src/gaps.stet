@@ -15,13 +15,28 @@ pub type Loss =
   | no_room             // The later cars that arrive before it will need every lane.
   | too_late            // It can't get to the line before its slot does.
 
-// `time_left` is negative if the line is already waiting for this slot.
-pub data Gap { slot: Slot, time_left: Duration, loss: Loss? }
+// What the lanes have left for a missing body. It needs one lane with no later car in it, and the
+// later cars that arrive first have to fit in the others, which leaves `spare_places`.
+pub data Margin { clear_lanes: Int, spare_places: Int }
+
+// `time_left` is negative if the line is already waiting for this slot. A body that's in a lane has
+// no margin.
+pub data Gap { slot: Slot, time_left: Duration, margin: Margin?, loss: Loss? }
 
 pub spec fn is_right(floor: Floor, plant: Plant, now: Moment, gap: Gap) -> Bool {
   rules.has_gap(floor, gap.slot)
     and gap.time_left.micros() == rules.due_in(floor, plant, now, gap.slot)
+    and is_right_margin(floor, plant, gap.slot, gap.margin)
     and is_right_loss(floor, plant, now, gap.slot, gap.loss)
+}
+
+spec fn is_right_margin(floor: Floor, plant: Plant, slot: Slot, margin: Margin?) -> Bool {
+  slot < floor.cars.size and match margin {
+    some(left) => floor.cars[slot].place is not :lane(_)
+      and left.clear_lanes == rules.clear_lanes(floor, slot)
+      and left.spare_places == rules.spare_places(floor, plant.depth, slot)
+    none => floor.cars[slot].place is :lane(_)
+  }
 }
 
 spec fn is_right_loss(floor: Floor, plant: Plant, now: Moment, slot: Slot, loss: Loss?) -> Bool {
@@ -76,8 +91,9 @@ pub fn find(floor: Floor, plant: Plant, now: Moment) -> List<Gap> {
       builds = builds_before(floor, plant, now, slot, open_ahead, returning)
       stops_line = earliest is some(car) and slot < car
       time_left = gap_countdown(floor, plant, builds, now, stops_line)
-      loss = predict_loss(floor, plant, now, slot, arriving_first[slot], time_left)
-      gaps.push(Gap { slot, time_left, loss })
+      margin = lane_margin(floor, plant, slot, arriving_first[slot])
+      loss = predict_loss(floor, plant, now, slot, margin, time_left)
+      gaps.push(Gap { slot, time_left, margin, loss })
     }
 
     open_ahead += 1
@@ -104,11 +120,11 @@ fn predict_loss(
   plant: Plant,
   now: Moment,
   slot: Slot,
-  arriving_first: Size,
+  margin: Margin?,
   time_left: Duration,
 ) -> Loss? {
   proved require rules.has_gap(floor, slot)
-  proved require arriving_first == rules.later_in_front(floor, floor.conveyor, slot)
+  proved require is_right_margin(floor, plant, slot, margin)
   proved require time_left.micros() == rules.due_in(floor, plant, now, slot)
   claim is_right_loss(floor, plant, now, slot, result)
 
@@ -117,7 +133,10 @@ fn predict_loss(
     return :stuck_behind(try blocker(floor, floor.lanes[lane], slot))
   }
 
-  if lane_loss(floor, plant, slot, arriving_first) is some(loss) { return loss }
+  if margin is some(left) {
+    if left.clear_lanes == 0 { return :no_clear_lane }
+    if left.spare_places < 0 { return :no_room }
+  }
 
   has_started = floor.last_build is not none
   if has_started and time_to_arrive(place, plant, now) > time_left { :too_late } else { none }
@@ -343,23 +362,18 @@ spec fn is_rising(slots: [Slot]) -> Bool {
   }
 }
 
-// A missing body needs one lane with no later car in it. The later cars that arrive first have to
-// fit in the others, from which nothing can leave once a later car is at the front.
-fn lane_loss(floor: Floor, plant: Plant, slot: Slot, arriving_first: Size) -> Loss? {
-  spec total_room = floor.lanes.sum(bodies => rules.room(floor, plant.depth, bodies, slot))
-  claim (result is some(:no_clear_lane)) == rules.has_no_clear_lane(floor, slot)
-  claim if result is not some(:no_clear_lane) {
-    if total_room < arriving_first + plant.depth {
-      result is some(:no_room)
-    } else {
-      result is none
-    }
-  }
+// Nothing can leave a lane once a later car is at its front.
+fn lane_margin(floor: Floor, plant: Plant, slot: Slot, arriving_first: Size) -> Margin? {
+  proved require slot < floor.cars.size
+  proved require arriving_first == rules.later_in_front(floor, floor.conveyor, slot)
+  claim is_right_margin(floor, plant, slot, result)
+
+  if floor.cars[slot].place is :lane(_) { return none }
 
   var clear_lanes = 0, room = 0
   for lane, bodies in floor.lanes {
-    invariant (clear_lanes == 0)
-      == every i in 0..lane { rules.has_later(floor, floor.lanes[i], slot) }
+    invariant clear_lanes
+      == floor.lanes[..lane].count(each => not rules.has_later(floor, each, slot))
     invariant room + clear_lanes * plant.depth
       == floor.lanes[..lane].sum(each => rules.room(floor, plant.depth, each, slot))
 
@@ -370,6 +384,5 @@ fn lane_loss(floor: Floor, plant: Plant, slot: Slot, arriving_first: Size) -> Lo
     }
   }
 
-  if clear_lanes == 0 { return :no_clear_lane }
-  if arriving_first > room + (clear_lanes - 1) * plant.depth { :no_room } else { none }
+  Margin { clear_lanes, spare_places: room + (clear_lanes - 1) * plant.depth - arriving_first }
 }

@@ -29,6 +29,15 @@ test "a gap is lost when the cars that arrive first will need every lane" {
   expect losses(steps + [:paint(0), :paint(5)]) == [(0, none)]
 }
 
+fn first_margin(steps: [Step]) -> Margin? { find(floor_after(steps), small, start)[0].margin }
+
+test "a gap's margin runs out just before the lanes lose it" {
+  expect first_margin([:enter(1, 0), :enter(2, 1)]) == Margin { clear_lanes: 1, spare_places: 2 }
+  expect first_margin([:enter(1, 0), :paint(2), :paint(3), :paint(4)])
+    == Margin { clear_lanes: 2, spare_places: 0 }
+  expect first_margin([:enter(1, 0), :enter(0, 0)]) is none
+}
+
 test "a gap is lost when there's less time left than the body needs" {
   steps: List<Step> = [:build(0), :enter(1, 0), :repair(2)]
   expect losses(steps, 30s) == [(2, none)]
@@ -71,10 +80,11 @@ test "a skipped car that's back in a lane gives the slots after it another takt"
   floor.scan(0, :lane(0), start)
   floor.scan(2, :lane(1), start)
   floor.scan(4, :lane(1), start)
-  expect find(floor, usual, start) == [Gap { slot: 3, time_left: 170s, loss: none }]
+  margin = Margin { clear_lanes: 3, spare_places: 17 }
+  expect find(floor, usual, start) == [Gap { slot: 3, time_left: 170s, margin, loss: none }]
 
   floor.scan(0, :line, start + 50s)
-  expect find(floor, usual, start + 50s) == [Gap { slot: 3, time_left: 120s, loss: none }]
+  expect find(floor, usual, start + 50s) == [Gap { slot: 3, time_left: 120s, margin, loss: none }]
 }
 
 test "a skipped car in a lane only adds a takt for the slots that it can go ahead of" {
