@@ -1,5 +1,6 @@
 // What the monitor makes of one floor, at one time.
 import ./advice { Advice }
+import ./entry { EntryAdvice }
 import ./floor { Floor }
 import ./gap_rules { has_gap, is_lost, stops_line }
 import ./gaps { Gap }
@@ -10,7 +11,12 @@ import ./plant { Plant }
 // A row of the watch list. It has no gap if the slot has been skipped.
 pub data Watched { slot: Slot, gap: Gap? = none }
 
-pub data Forecast { watch_list: List<Watched>, advice: Advice, notice_entries: List<notices.Entry> }
+pub data Forecast {
+  watch_list: List<Watched>,
+  advice: Advice,
+  entry: EntryAdvice,
+  notice_entries: List<notices.Entry>,
+}
 
 pub fn Forecast.new(floor: Floor, plant: Plant, now: Moment) -> Forecast {
   claim if result.advice is :release(lane, slot) | :take_out(lane, slot) {
@@ -75,9 +81,11 @@ pub fn Forecast.new(floor: Floor, plant: Plant, now: Moment) -> Forecast {
   open_gaps = gaps.find(floor, plant, now)
   lost = gaps.lost(open_gaps)
   prove every slot in 0..floor.cars.size { lost.has(slot) == is_lost(floor, plant, now, slot) }
+  release = advice.recommend(floor, lost)
   Forecast {
     watch_list: watch_list(floor, open_gaps),
-    advice: advice.recommend(floor, lost),
+    advice: release,
+    entry: entry.recommend(floor, plant, open_gaps, release),
     notice_entries: notices.entries(floor),
   }
 }
