@@ -366,7 +366,7 @@ test "a question closes when its car's gap does, and y then saves nothing" with 
 
     monitor.type_text("y")
     scenarios.wait(1s)
-    expect saved_decisions().is_empty() and reads(monitor, "RELEASE LANE 2: 2 (K2) ╭")
+    expect saved_decisions().is_empty() and reads(monitor, "RELEASE LANE 2: 2 (K2) Nothing is")
   })
 }
 
@@ -403,5 +403,24 @@ test "a scan that's dated an hour ahead is warned of, but not one that's 30 seco
     monitor = start_monitor()
     expect reads(monitor, "Built 1 of 6")
     expect reads(monitor, "scans.log line 1 is dated in the future") == warns
+  })
+}
+
+test "a body waits while every lane is full, and is kept out once it's canceled" with scenarios {
+  with_plan(() => {
+    now = Clock.now()
+    scans = "{now} K2 lane 1\n{now} K3 lane 2\n{now} K1 paint\n"
+    write_file("shift/scans.log", scans)
+    first = start_command("shift --lanes 2 --depth 1", has_terminal: true)
+    expect shows(first, "WAIT with 1 (K1): every lane is full")
+    first.type_text("cy")
+    expect shows(first, "KEEP OUT 1 (K1): canceled")
+    first.type_text("q")
+    expect first.wait_for_exit(1s) == 0
+
+    second = start_command("shift --lanes 2 --depth 1", has_terminal: true)
+    expect shows(second, "KEEP OUT 1 (K1): canceled")
+    write_file("shift/scans.log", "{scans}{now} K1 out\n")
+    expect shows(second, "Nothing is arriving")
   })
 }

@@ -65,6 +65,7 @@ pub fn show(app: App, edit screen: Screen) {
   ui.with_size((columns, rows) => {
     header(app)
     advice_banner(app)
+    entry_banner(app)
     lane_rows = max(rows / 4, 1)
     follow_tab_key(edit screen, lanes_scroll: app.floor.lanes.size > lane_rows)
     diagram.lanes(app, columns, lane_rows, screen.has_tabbed_to_lanes)
@@ -155,7 +156,10 @@ fn advice_banner(app: App) {
     :lanes_empty => ("The lanes are empty", :usual)
   }
 
-  style = Style { color, bold: true, reverse: true }
+  banner(text, Style { color, bold: true, reverse: true })
+}
+
+fn banner(text: Str, style: Style) {
   ui.row(padding: (1, 0), style: style, () => ui.label(text, style: style))
 }
 
@@ -172,6 +176,29 @@ fn release_note(app: App, released: Slot) -> Text {
   }
 
   if notes.is_empty() { "" } else { ", which {notes.join(" and ")}" }
+}
+
+// What needs attention is bold and in a bar, so that it stands out even with no colors.
+fn entry_banner(app: App) {
+  loud = Style { color: :yellow, bold: true, reverse: true }
+  match app.forecast.entry {
+    :nothing_arriving => banner("Nothing is arriving", Style { dim: true })
+    :keep_out(body) =>
+      banner("KEEP OUT {app.car_name(body)}: canceled", Style { ..loud, color: :magenta })
+    :lanes_full(body) => banner("WAIT with {app.car_name(body)}: every lane is full", loud)
+    :enter(lane, body, losses) => {
+      text = "ENTER LANE {lane + 1}: {app.car_name(body)}"
+      if losses.is_empty() {
+        banner(text, Style { color: :cyan })
+      } else {
+        banner("{text}, which loses {words.slots(losses)}", Style { ..loud, color: :red })
+      }
+    }
+    :wait(lane, body, losses) => {
+      reason = "lane {lane + 1} would lose {words.slots(losses)}"
+      banner("WAIT with {app.car_name(body)}: {reason}", loud)
+    }
+  }
 }
 
 fn tabbed_lists(app: App, edit screen: Screen) {

@@ -328,7 +328,7 @@ test "the screen only offers a car that it draws in front, and lists each skippe
   unmarked = text.replace("*", "").replace("x ", " ")
   for number in 1..=7 {
     for lane in 1..=2 {
-      expect text.contains("LANE {lane}: {number} (")
+      expect text.lines()[1].contains("LANE {lane}: {number} (")
         == unmarked.contains("◀ Lane {lane} │ {number} ")
     }
 
@@ -431,7 +431,7 @@ test "a lane of any length shows its last body, its count and all the front bodi
     desk.session.resize((columns, 24))
     text = desk.frame().text()
     [_, _, places, ending, _] =
-      text.lines()[3].split_text("│").list() else panic("it's cut: {text}")
+      text.lines()[4].split_text("│").list() else panic("it's cut: {text}")
     expect ending.starts_with(" {count}/{depth}") and not ending.contains("…")
     expect ending.contains("overfull") == (count > depth)
 
@@ -528,4 +528,105 @@ test "the warning follows its scan when the log is rewritten" {
   desk.now -= 1h
   desk.app.read_scans("{time.format(desk.now)} K2 paint\n{desk.scans}")
   expect desk.text().contains("line 2 is dated in the future")
+}
+
+// A monitor of nine cars.
+fn entry_desk(
+  scans: Str,
+  lanes: plant.Count = 4,
+  depth: plant.Count = 6,
+  travel: plant.Travel = 3m,
+) -> Desk {
+  var desk = Desk { app: App.new(numbered_plan(9), Plant { lanes, depth, takt: 60s, travel }) }
+  desk.scan(scans)
+  desk
+}
+
+fn Desk.release_line(edit self) -> Text { @text().lines()[1] }
+fn Desk.entry_line(edit self) -> Text { @text().lines()[2] }
+
+test "the entry advice follows the first arriving body" {
+  var desk = desk_with_lanes(4, 6, car_count: 9)
+  expect desk.entry_line() == "Nothing is arriving"
+  desk.scan("K1 paint, K2 paint")
+  expect desk.entry_line() == "ENTER LANE 1: 1 (K1)"
+  desk.scan("K1 lane 3")
+  expect desk.entry_line() == "ENTER LANE 3: 2 (K2)"
+  desk.scan("K2 lane 3")
+  expect desk.entry_line() == "Nothing is arriving"
+}
+
+test "the entry advice stays on a body whose lane scan was missed" {
+  var desk = entry_desk("K1 paint, K2 paint, K3 paint, K2 lane 1")
+  expect desk.entry_line() == "ENTER LANE 2: 1 (K1)"
+  desk.scan("K1 line")
+  expect desk.entry_line() == "ENTER LANE 1: 3 (K3)"
+}
+
+test "a body enters behind the car that comes closest before it" {
+  var desk = entry_desk("K1 lane 2, K3 lane 3, K6 lane 4, K2 repair, K4 paint")
+  expect desk.entry_line() == "ENTER LANE 3: 4 (K4)"
+  desk.scan("K4 lane 3, K2 paint")
+  expect desk.entry_line() == "ENTER LANE 2: 2 (K2)"
+}
+
+const last_clear_lane = "K1 lane 1, K5 lane 1, K2 lane 2, K3 repair, K4 repair, K6 paint"
+
+test "a body waits for a release that may free a better place" {
+  var desk = entry_desk(last_clear_lane, lanes: 2, depth: 2, travel: 0s)
+  expect desk.release_line() == "RELEASE LANE 1: 1 (K1)"
+  expect desk.entry_line() == "WAIT with 6 (K6): lane 2 would lose slot 3 and 1 more"
+  desk.scan("K1 line")
+  expect desk.entry_line() == "ENTER LANE 1: 6 (K6)"
+}
+
+test "a body doesn't wait for the sake of a skipped slot" {
+  var desk = entry_desk(last_clear_lane, lanes: 2, depth: 2, travel: 0s)
+  desk.decide("K4 skip")
+  expect desk.entry_line() == "WAIT with 6 (K6): lane 2 would lose slot 3"
+  desk.decide("K3 skip")
+  expect desk.entry_line() == "ENTER LANE 2: 6 (K6)"
+}
+
+test "a wait ends when time has lost its slot, with no new scan or key" {
+  scans = "K1 line, K2 lane 1, K5 lane 1, K3 lane 2, K4 repair, K6 paint"
+  var desk = entry_desk(scans, lanes: 2, depth: 2)
+  expect desk.entry_line() == "WAIT with 6 (K6): lane 2 would lose slot 4"
+  desk.now += 1s
+  expect desk.entry_line() == "ENTER LANE 2: 6 (K6)"
+}
+
+test "while the line is held, a body enters the lane that spares the held slot" {
+  (decision, line) = each(("K1 skip", "ENTER LANE 2: 2 (K2)"), ("K2 skip", "ENTER LANE 1: 2 (K2)"))
+  var desk = entry_desk("K1 repair, K3 lane 1, K2 paint", lanes: 2, depth: 2)
+  expect desk.release_line() == "HOLD for 1 (K1), in repair"
+  expect desk.entry_line() == "ENTER LANE 1: 2 (K2), which loses slot 2"
+  desk.decide(decision)
+  expect desk.entry_line() == line
+}
+
+test "among lanes with a later car, a skipped body enters the shorter" {
+  var desk = entry_desk("K2 line, K3 lane 1, K4 lane 1, K5 lane 2, K1 paint", lanes: 2, depth: 3)
+  expect desk.entry_line() == "ENTER LANE 2: 1 (K1)"
+}
+
+test "a canceled body in a lane doesn't count as a later car" {
+  var desk = entry_desk("K5 repair", lanes: 3, depth: 3)
+  desk.decide("K5 cancel")
+  desk.scan("K1 lane 2, K5 lane 2, K2 paint")
+  expect desk.entry_line() == "ENTER LANE 2: 2 (K2)"
+}
+
+test "a wait or a loss stands out from a plain ENTER, even with no colors" {
+  (scans, word, stands_out) = each(
+    ("K1 paint", "ENTER", false),
+    ("K1 repair, K3 lane 1, K2 paint", "which loses", true),
+    (last_clear_lane, "would lose", true),
+    ("K1 lane 1, K2 lane 1, K3 lane 2, K4 lane 2, K5 paint", "is full", true),
+  )
+
+  var desk = entry_desk(scans, lanes: 2, depth: 2)
+  runs = desk.frame().runs()[2]
+  expect runs.any(run => run.text.contains(word) and run.style.bold == stands_out)
+  expect runs.any(run => run.style.reverse) == stands_out
 }

@@ -1,7 +1,7 @@
 // How things are put to people.
 import ./floor { Place }
 import ./gaps { Loss }
-import ./plan { slot_number }
+import ./plan { Slot, slot_number }
 
 // Minutes and seconds, as in 12:05.
 pub fn minutes(span: Duration) -> Text {
@@ -17,6 +17,16 @@ pub fn countdown(time_left: Duration) -> Text {
 }
 
 expect countdown(61s) == "1:01" and countdown(-61s) == "-1:01"
+
+// Names the first slot, and counts the others.
+pub fn slots(listed: [Slot]) -> Text {
+  require listed.size > 0
+
+  first = "slot {slot_number(listed[0])}"
+  if listed.size == 1 { first } else { "{first} and {listed.size - 1} more" }
+}
+
+expect slots([2]) == "slot 3" and slots([2, 3, 7]) == "slot 3 and 2 more"
 
 pub fn loss(reason: Loss) -> Text {
   match reason {
