@@ -10,15 +10,15 @@ const faint = Style { dim: true }
 const warning = Style { color: :red }
 const label_width = 11
 
-// The lane that the advice names is kept in view, unless the planner is browsing.
+// The lanes that the advice names are kept in view, unless the planner is browsing.
 pub fn lanes(app: App, columns: Size, max_rows: Size, is_browsing: Bool) {
   ui.panel("Holding lanes, front at left (* skipped, x canceled)", height: :fit, () => {
     rows = min(app.floor.lanes.size, max_rows)
     scrolls = rows < app.floor.lanes.size
     width = columns - 3  // less the borders, and the column that's kept for a scroll bar
-    if not is_browsing and advised_lane(app) is some(lane) {
+    if not is_browsing and lanes_to_show(app, rows) is some((top, bottom)) {
       (first, end) = ui.visible_items("lanes")
-      if not (first <= lane < end) { ui.scroll_to("lanes", lane) }
+      if top < first or bottom >= end { ui.scroll_to("lanes", top) }
     }
 
     ui.scroll_list(
@@ -33,8 +33,20 @@ pub fn lanes(app: App, columns: Size, max_rows: Size, is_browsing: Bool) {
   })
 }
 
-fn advised_lane(app: App) -> Lane? {
+fn lane_to_release(app: App) -> Lane? {
   if app.forecast.advice is :release(lane, _) | :take_out(lane, _) { lane } else { none }
+}
+
+fn lane_to_enter(app: App) -> Lane? {
+  if app.forecast.entry is :enter(lane, _, _) { lane } else { none }
+}
+
+// The first and last lanes to keep in view. The lane to release wins if both don't fit.
+fn lanes_to_show(app: App, rows: Size) -> (Lane, Lane)? {
+  needed = try (lane_to_release(app) else lane_to_enter(app))
+  wanted = lane_to_enter(app) else needed
+  (top, bottom) = (min(needed, wanted), max(needed, wanted))
+  if bottom - top < rows { (top, bottom) } else { (needed, needed) }
 }
 
 fn lane_row(app: App, lane: Lane, width: Int) -> List<Run> {
@@ -43,6 +55,9 @@ fn lane_row(app: App, lane: Lane, width: Int) -> List<Run> {
   start: List<Run> = [lane_label(app, lane), Run { text: "│", style: faint }]
   var end: List<Run> = [Run { text: " │ {bodies.size}/{app.plant.depth}", style: faint }]
   if is_overfull { end.push(Run { text: " overfull", style: warning }) }
+  if lane_to_enter(app) == lane {
+    end.push(Run { text: " ← enter", style: Style { color: :cyan, bold: true } })
+  }
 
   runs = start + places(app, bodies, width - width_of(start + end)) + end
   hint = Run { text: ": was a scan missed?", style: warning }
@@ -67,7 +82,7 @@ fn places(app: App, bodies: [Slot], width: Int) -> List<Run> {
 }
 
 fn lane_label(app: App, lane: Lane) -> Run {
-  is_chosen = advised_lane(app) == lane
+  is_chosen = lane_to_release(app) == lane
   text = "{if is_chosen { "◀" } else { " " }} {"Lane {lane + 1}".pad_end(label_width - 2)}"
   Run { text, style: if is_chosen { Style { color: :green, bold: true } } else { Style {} } }
 }

@@ -552,8 +552,9 @@ test "the entry advice follows the first arriving body" {
   expect desk.entry_line() == "ENTER LANE 1: 1 (K1)"
   desk.scan("K1 lane 3")
   expect desk.entry_line() == "ENTER LANE 3: 2 (K2)"
+  expect desk.text().contains("◀ Lane 3 │ 1 · · · · · │ 1/6 ← enter")
   desk.scan("K2 lane 3")
-  expect desk.entry_line() == "Nothing is arriving"
+  expect desk.entry_line() == "Nothing is arriving" and not desk.text().contains("← enter")
 }
 
 test "the entry advice stays on a body whose lane scan was missed" {
@@ -629,4 +630,65 @@ test "a wait or a loss stands out from a plain ENTER, even with no colors" {
   runs = desk.frame().runs()[2]
   expect runs.any(run => run.text.contains(word) and run.style.bold == stands_out)
   expect runs.any(run => run.style.reverse) == stands_out
+}
+
+test "a long lane makes room for the entry mark" {
+  var desk = large_plant()
+  desk.scan("K141 lane 10, K1 line, K142 paint")
+  expect desk.text().contains("Lane 10 │ 11 21 31 41 51 61 … 141 │ 14/15 ← enter")
+}
+
+test "the lanes to release and to enter are both in view, if they fit together" {
+  var desk = entry_desk("K1 lane 6, K2 lane 9, K4 repair, K3 paint", lanes: 20)
+  expect desk.entry_line() == "ENTER LANE 9: 3 (K3)"
+  expect desk.text().contains("◀ Lane 6 ") and desk.text().contains("Lane 9 ")
+  desk.scan("K2 lane 20")
+  expect desk.entry_line() == "ENTER LANE 20: 3 (K3)" and desk.text().contains("◀ Lane 6 ")
+}
+
+// The number after LANE in a line of advice.
+fn named_lane(line: Str) -> Int? { (try line.cut_text("LANE ").1).cut(':').0.to_int() }
+
+test "just the lane that ENTER names is marked, and it's in view if it fits" (seed: u64) {
+  (page_down, wheel_on_lanes) = ("\x1b[6~", "\x1b[<65;20;5M")
+  keys = [up, down, left, right, page_down, wheel_on_lanes]
+  var rng = random.new(seed), desk = desk_with_lanes(12, 2, car_count: 9)
+  for _ in 0..30 {
+    car = "K{1 + rng.below(6)}"
+    match rng.below(12) {
+      0..=3 => desk.scan("{car} lane {1 + rng.below(12)}")
+      4 | 5 => desk.scan("{car} paint")
+      6 => desk.scan("{car} line")
+      7 => desk.decide("{car} cancel")
+      8 | 9 => desk.session.resize((80, 12 + rng.below(40)))
+      else => desk.session.send_keys(keys[rng.below(keys.size)])
+    }
+
+    text = desk.text()
+    lines = text.lines()
+    (released, entered) = (named_lane(lines[1]), named_lane(lines[2]))
+    rows = lines.filter(line => line.contains(" Lane "))
+    for lane in 1..=12 {
+      if rows.first_where(line => line.contains(" Lane {lane} ")) is some(row) {
+        expect row.contains("◀") == (released == lane)
+        expect row.contains("← enter") == (entered == lane)
+      } else {
+        expect released != lane
+        expect entered != lane or (released is some(other) and (other - lane).abs() >= rows.size)
+      }
+    }
+  }
+}
+
+test "Tab lets the lane to enter be scrolled away" {
+  var desk = entry_desk("K1 repair, K2 lane 20, K3 paint", lanes: 20)
+  expect desk.press(up).contains("← enter")
+  expect not desk.press("\t{up}").contains("← enter")
+  expect desk.press("\t").contains("← enter")
+}
+
+test "the lane is marked for an ENTER at a loss, but not for a WAIT" {
+  (scans, is_marked) = each(("K1 repair, K3 lane 1, K2 paint", true), (last_clear_lane, false))
+  var desk = entry_desk(scans, lanes: 2, depth: 2)
+  expect desk.text().contains("← enter") == is_marked
 }
