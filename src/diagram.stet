@@ -9,28 +9,43 @@ import ./plan { Slot, slot_number }
 const faint = Style { dim: true }
 const warning = Style { color: :red }
 const label_width = 11
+const border_rows = 2
+pub const painted_order_rows = border_rows + 1
+
+pub data LaneLayout { columns: Size, lane_rows: Size, has_border: Bool }
+
+// To fit in `rows`, the lanes shrink to one, above the Arriving row, and then lose their border.
+pub fn LaneLayout.new(columns: Size, rows: Int, max_lanes: Size) -> LaneLayout {
+  room = rows - border_rows - 1
+  LaneLayout { columns, lane_rows: max(min(room, max_lanes), 1), has_border: room >= 1 }
+}
+
+pub fn lanes(app: App, layout: LaneLayout, is_browsing: Bool) {
+  if not layout.has_border { return lane_list(app, layout, is_browsing) }
+
+  title = "Holding lanes, front at left (* skipped, x canceled)"
+  ui.panel(title, height: :fit, () => lane_list(app, layout, is_browsing))
+}
 
 // The lanes that the advice names are kept in view, unless the planner is browsing.
-pub fn lanes(app: App, columns: Size, max_rows: Size, is_browsing: Bool) {
-  ui.panel("Holding lanes, front at left (* skipped, x canceled)", height: :fit, () => {
-    rows = min(app.floor.lanes.size, max_rows)
-    scrolls = rows < app.floor.lanes.size
-    width = columns - 3  // less the borders, and the column that's kept for a scroll bar
-    if not is_browsing and lanes_to_show(app, rows) is some((top, bottom)) {
-      (first, end) = ui.visible_items("lanes")
-      if top < first or bottom >= end { ui.scroll_to("lanes", top) }
-    }
+fn lane_list(app: App, layout: LaneLayout, is_browsing: Bool) {
+  rows = min(app.floor.lanes.size, layout.lane_rows)
+  scrolls = rows < app.floor.lanes.size
+  width = layout.columns - 3  // less the borders, and the column that's kept for a scroll bar
+  if not is_browsing and lanes_to_show(app, rows) is some((top, bottom)) {
+    (first, end) = ui.visible_items("lanes")
+    if top < first or bottom >= end { ui.scroll_to("lanes", top) }
+  }
 
-    ui.scroll_list(
-      "lanes",
-      app.floor.lanes.size,
-      takes_focus: scrolls,
-      height: :fixed(rows),
-      lane => { ui.styled_text(lane_row(app, lane, width), wraps: false) },
-    )
+  ui.scroll_list(
+    "lanes",
+    app.floor.lanes.size,
+    takes_focus: scrolls,
+    height: :fixed(rows),
+    lane => { ui.styled_text(lane_row(app, lane, width), wraps: false) },
+  )
 
-    ui.styled_text(conveyor_row(app), wraps: false)
-  })
+  ui.styled_text(conveyor_row(app), wraps: false)
 }
 
 fn lane_to_release(app: App) -> Lane? {

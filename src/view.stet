@@ -19,6 +19,9 @@ const time_to_notice = 2s
 // A shorter screen leaves out the painted order, so that the lists still have room.
 const rows_for_everything = 20
 
+// The tabs, a list's heading and one of its rows.
+const least_list_rows = 3
+
 // What the planner has asked for, which main carries out.
 pub type Request = decide(Ruling) | save_notices
 
@@ -62,15 +65,11 @@ pub fn show(app: App, edit screen: Screen) {
     false
   })
 
-  ui.with_size((columns, rows) => {
+  ui.with_size((_, rows) => {
     header(app)
     advice_banner(app)
     entry_banner(app)
-    lane_rows = max(rows / 4, 1)
-    follow_tab_key(edit screen, lanes_scroll: app.floor.lanes.size > lane_rows)
-    diagram.lanes(app, columns, lane_rows, screen.has_tabbed_to_lanes)
-    if rows >= rows_for_everything { diagram.painted_order(app, columns) }
-    tabbed_lists(app, edit screen)
+    diagrams_and_lists(app, edit screen, rows)
     warnings(app, screen)
     outcome_line(edit screen)
     ui.row(() => {
@@ -84,6 +83,19 @@ pub fn show(app: App, edit screen: Screen) {
   if ui.is_pressed(:char('s'), help: save_help) { screen.request = :save_notices }
   if ui.is_pressed(:char('q'), help: "quit") { ui.quit() }
   if screen.confirming is some(ruling) { confirm(app, edit screen, ruling) }
+}
+
+// These share the rows that the advice and the messages leave, and the lanes give way to the lists.
+fn diagrams_and_lists(app: App, edit screen: Screen, screen_rows: Size) {
+  ui.with_size((columns, rows) => {
+    shows_painted = screen_rows >= rows_for_everything
+    room = rows - least_list_rows - if shows_painted { diagram.painted_order_rows } else { 0 }
+    layout = diagram.LaneLayout.new(columns, room, max_lanes: screen_rows / 4)
+    follow_tab_key(edit screen, lanes_scroll: app.floor.lanes.size > layout.lane_rows)
+    diagram.lanes(app, layout, screen.has_tabbed_to_lanes)
+    if shows_painted { diagram.painted_order(app, columns) }
+    tabbed_lists(app, edit screen)
+  })
 }
 
 // This needs no handler, since it does nothing the second time.

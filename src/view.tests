@@ -644,6 +644,11 @@ test "the lanes to release and to enter are both in view, if they fit together" 
   expect desk.text().contains("◀ Lane 6 ") and desk.text().contains("Lane 9 ")
   desk.scan("K2 lane 20")
   expect desk.entry_line() == "ENTER LANE 20: 3 (K3)" and desk.text().contains("◀ Lane 6 ")
+
+  desk.session.resize((80, 12))
+  expect desk.release_line() == "RELEASE LANE 6: 1 (K1)"
+  expect desk.entry_line() == "ENTER LANE 20: 3 (K3)"
+  expect desk.text().contains("◀ Lane 6 ") and desk.text().contains("4 K4 in repair")
 }
 
 // The number after LANE in a line of advice.
@@ -691,4 +696,43 @@ test "the lane is marked for an ENTER at a loss, but not for a WAIT" {
   (scans, is_marked) = each(("K1 repair, K3 lane 1, K2 paint", true), (last_clear_lane, false))
   var desk = entry_desk(scans, lanes: 2, depth: 2)
   expect desk.text().contains("← enter") == is_marked
+}
+
+test "a short screen keeps the advice, its lane and a watched car, with three rows of messages" {
+  (lanes, rows) = (each(1, 2, 4, 20), each(12, 13, 20))
+  var desk = entry_desk("K1 lane {lanes}, K4 repair, K2 paint", lanes)
+  desk.session.resize((80, rows))
+  var shown: List<Text> = [
+    "RELEASE LANE",
+    "ENTER LANE",
+    "◀ Lane {lanes} ",
+    "Arriving 2",
+    "4 K4 in repair",
+    "quit",
+  ]
+  expect desk.shows_all(shown)
+
+  desk.now -= 1h
+  shown.push("dated in the future")
+  expect desk.shows_all(shown)
+
+  desk.screen.outcome = :failed("This message is {"very ".repeat(20)}long.")
+  expect desk.shows_all(shown + ["This message", "long."])
+}
+
+fn Desk.shows_all(edit self, parts: [Text]) -> Bool {
+  text = @text()
+  parts.all(part => text.contains(part))
+}
+
+test "the arrows stay where Tab left them when a message takes the lanes' border" {
+  has_tabbed = each(false, true)
+  var desk = entry_desk("K1 lane 9, K4 repair, K5 repair", lanes: 20)
+  desk.session.resize((80, 12))
+  desk.now -= 1h
+  _ = desk.press(if has_tabbed { "\t" } else { "" })
+  desk.screen.outcome = :failed("Not saved.")
+  text = desk.press(down)
+  expect not text.contains("Holding lanes") and text.contains("Lane 10") == has_tabbed
+  expect desk.screen.cursor.slot == if has_tabbed { 3 } else { 4 }
 }
