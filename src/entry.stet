@@ -22,14 +22,18 @@ pub fn recommend(floor: Floor, plant: Plant, open_gaps: [Gap], release: Advice) 
 
   by_fit = candidates(floor, plant).sorted_by(candidate => candidate.rank(body))
   best = by_fit.first() else return :lanes_full(body)
-
-  harmless = by_fit.first_where(candidate => not open_gaps.any(gap => candidate.loses(body, gap)))
-  if harmless is some(candidate) { return :enter(candidate.lane, body, []) }
+  if first_to_spare(by_fit, body, open_gaps) is some(harmless) {
+    return :enter(harmless.lane, body, [])
+  }
 
   :hold(held) = release else return :wait(best.lane, body, best.losses(body, open_gaps))
-  chosen = by_fit.first_where(candidate => not candidate.losses(body, open_gaps).has(held))
+  chosen = first_to_spare(by_fit, body, open_gaps.filter(gap => gap.slot == held))
     else panic("a gap that isn't lost has room for the bodies that arrive first")
   :enter(chosen.lane, body, chosen.losses(body, open_gaps))
+}
+
+fn first_to_spare(by_fit: [Candidate], body: Slot, spared: [Gap]) -> Candidate? {
+  by_fit.first_where(candidate => not spared.any(gap => candidate.loses(body, gap)))
 }
 
 fn candidates(floor: Floor, plant: Plant) -> List<Candidate> {

@@ -54,6 +54,7 @@ fn main() {
   var screen = tui.Pane.new(80, 24, 0)
   wait_for(terminal, edit screen, "Misplaced: 1 of 99999")
   wait_for(terminal, edit screen, "LOST: the lanes will fill first")
+  wait_for(terminal, edit screen, "ENTER LANE 1: 50002 (K50002)")
 
   terminal.add("as".bytes)
   wait_for(terminal, edit screen, "Saved notice")
