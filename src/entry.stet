@@ -1,5 +1,9 @@
 // Recommends the lane that the next arriving body should enter.
+part entry_lemmas
+
 import ./advice { Advice }
+import ./entry_rules as rules
+import ./gap_rules
 import ./floor { Floor, Lane }
 import ./gaps { Gap }
 import ./plan { Slot }
@@ -13,22 +17,84 @@ pub type EntryAdvice =
   | enter(Lane, Slot, losses: List<Slot>)  // There are only losses while the line is held.
   | wait(Lane, Slot, losses: List<Slot>)   // A release may free a better place than this lane.
 
+spec fn are_all_gaps(floor: Floor, plant: Plant, now: Moment, open_gaps: [Gap]) -> Bool {
+  gaps.are_in_order(open_gaps)
+    and (every gap in open_gaps { gaps.is_right(floor, plant, now, gap) })
+    and every slot in 0..floor.cars.size {
+      if gap_rules.has_gap(floor, slot) {
+        any gap in open_gaps { gap.slot == slot }
+      }
+    }
+}
+
 // A lane with room, and the car in it that's latest in the plan.
 data Candidate { lane: Lane, body_count: Size, latest: Slot? }
 
-pub fn recommend(floor: Floor, plant: Plant, open_gaps: [Gap], release: Advice) -> EntryAdvice {
+spec fn Candidate.describes(self, floor: Floor, plant: Plant) -> Bool {
+  rules.has_room(floor, plant, @lane)
+    and @body_count == floor.lanes[@lane].size
+    and @latest == floor.lanes[@lane].filter(body => gap_rules.is_owed(floor, body)).max()
+}
+
+pub fn recommend(
+  floor: Floor,
+  plant: Plant,
+  now: ProofOnly<Moment>,
+  open_gaps: [Gap],
+  release: Advice,
+) -> EntryAdvice {
+  proved require are_all_gaps(floor, plant, now, open_gaps)
+  proved require if release is :hold(held) { rules.is_held_for(floor, plant, now, held) }
+  claim rules.is_right(floor, plant, now, release, result)
+
   body = floor.conveyor.first() else return :nothing_arriving
   if floor.cars[body].is_canceled { return :keep_out(body) }
 
   by_fit = candidates(floor, plant).sorted_by(candidate => candidate.rank(body))
+  prove every candidate in by_fit { candidate.describes(floor, plant) }
+  prove every lane in 0..floor.lanes.size {
+    if rules.has_room(floor, plant, lane) {
+      any candidate in by_fit { candidate.lane == lane }
+    }
+  }
+
+  prove every j in 0..by_fit.size {
+    every i in 0..j {
+      by_fit[i].lane == by_fit[j].lane
+        or rules.fits_better(floor, body, by_fit[i].lane, by_fit[j].lane)
+    }
+  } by {
+    rank_follows_fit(floor, plant, body, by_fit[i], by_fit[j])
+  }
+
+  prove every candidate in by_fit {
+    every gap in open_gaps {
+      candidate.loses(body, gap)
+        == rules.would_lose(floor, plant, now, body, candidate.lane, gap.slot)
+    }
+  } by {
+    margin_tells_loss(floor, plant, now, body, candidate, gap)
+  }
+
   best = by_fit.first() else return :lanes_full(body)
   if first_to_spare(by_fit, body, open_gaps) is some(harmless) {
     return :enter(harmless.lane, body, [])
   }
 
+  prove every candidate in by_fit { rules.loses_a_slot(floor, plant, now, body, candidate.lane) }
   :hold(held) = release else return :wait(best.lane, body, best.losses(body, open_gaps))
-  chosen = first_to_spare(by_fit, body, open_gaps.filter(gap => gap.slot == held))
-    else panic("a gap that isn't lost has room for the bodies that arrive first")
+
+  held_gaps = open_gaps.filter(gap => gap.slot == held)
+  prove every candidate in by_fit {
+    held_gaps.any(gap => candidate.loses(body, gap))
+      == rules.would_lose(floor, plant, now, body, candidate.lane, held)
+  }
+
+  sparing = first_to_spare(by_fit, body, held_gaps)
+
+  // So the panic below can't happen.
+  prove sparing is not none by { rules.a_hold_leaves_a_lane(floor, plant, now, body, held) }
+  chosen = sparing else panic("a hold leaves a lane")
   :enter(chosen.lane, body, chosen.losses(body, open_gaps))
 }
 
@@ -37,6 +103,13 @@ fn first_to_spare(by_fit: [Candidate], body: Slot, spared: [Gap]) -> Candidate? 
 }
 
 fn candidates(floor: Floor, plant: Plant) -> List<Candidate> {
+  claim every candidate in result { candidate.describes(floor, plant) }
+  claim every lane in 0..floor.lanes.size {
+    if rules.has_room(floor, plant, lane) {
+      any candidate in result { candidate.lane == lane }
+    }
+  }
+
   var found = List<Candidate>()
   for lane, bodies in floor.lanes {
     if bodies.size >= plant.depth { continue }
@@ -57,6 +130,12 @@ fn Candidate.rank(self, body: Slot) -> (Int, Int, Size, Lane) {
 }
 
 fn Candidate.losses(self, body: Slot, open_gaps: [Gap]) -> List<Slot> {
+  proved require gaps.are_in_order(open_gaps)
+  claim gaps.is_rising(result)
+  claim every slot: Slot {
+    result.has(slot) == any gap in open_gaps { gap.slot == slot and @loses(body, gap) }
+  }
+
   open_gaps.filter(gap => @loses(body, gap)).map(gap => gap.slot)
 }
 

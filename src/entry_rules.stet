@@ -1,10 +1,13 @@
 // How well a lane fits an arriving body, and which slots it would lose. None of this runs:
 // `entry.recommend` is proved to go by it, so it mustn't call that module's code.
+import ./advice { Advice }
+import ./entry { EntryAdvice }
 import ./floor { Floor, Lane }
 import ./gap_rules {
   clear_lanes, has_gap, has_later, in_front, is_cut_off, is_lost, is_owed, later_in_front, room,
-  spare_places,
+  spare_places, waits_for,
 }
+import ./gaps
 import ./plan { Slot }
 import ./plant { Plant }
 
@@ -59,6 +62,56 @@ pub spec fn would_lose(
     }
 }
 
+pub spec fn loses_a_slot(floor: Floor, plant: Plant, now: Moment, body: Slot, lane: Lane) -> Bool {
+  any slot in 0..floor.cars.size { would_lose(floor, plant, now, body, lane, slot) }
+}
+
+spec fn are_losses(
+  floor: Floor,
+  plant: Plant,
+  now: Moment,
+  body: Slot,
+  lane: Lane,
+  losses: [Slot],
+) -> Bool {
+  gaps.is_rising(losses) and every slot: Slot {
+    losses.has(slot) == would_lose(floor, plant, now, body, lane, slot)
+  }
+}
+
+// A lane is only passed over for one that fits worse if it would lose a slot. If they all would,
+// that has to be the slot that the line is held for.
+pub spec fn is_right(
+  floor: Floor,
+  plant: Plant,
+  now: Moment,
+  release: Advice,
+  entry: EntryAdvice,
+) -> Bool {
+  match entry {
+    :nothing_arriving => floor.conveyor.size == 0
+    :keep_out(body) => is_next(floor, body) and floor.cars[body].is_canceled
+    :lanes_full(body) => is_next(floor, body)
+      and not floor.cars[body].is_canceled
+      and every lane in 0..floor.lanes.size { not has_room(floor, plant, lane) }
+    :enter(lane, body, losses) | :wait(lane, body, losses) => can_enter(floor, plant, body, lane)
+      and are_losses(floor, plant, now, body, lane, losses)
+      and (entry is :wait(_, _, _)) == (losses.size > 0 and release is not :hold(_))
+      and (if release is :hold(held) { not losses.has(held) })
+      and every other in 0..floor.lanes.size {
+        if other != lane and has_room(floor, plant, other) {
+          if losses.size == 0 {
+            fits_better(floor, body, lane, other) or loses_a_slot(floor, plant, now, body, other)
+          } else {
+            loses_a_slot(floor, plant, now, body, other)
+              and (fits_better(floor, body, lane, other)
+                or (release is :hold(held) and would_lose(floor, plant, now, body, other, held)))
+          }
+        }
+      }
+  }
+}
+
 // A lane would lose a slot just when that isn't lost now, and the lanes cut it off after the scan.
 pub fn scanning_loses_just_those(
   floor: Floor,
@@ -80,6 +133,55 @@ pub fn scanning_loses_just_those(
     would_lose(floor, plant, now, body, lane, slot)
       == (not is_lost(floor, plant, now, slot) and is_cut_off(after, plant.depth, slot)),
   )
+}
+
+// The line is held for a gap that isn't lost, and nothing can leave the lanes until it's filled.
+pub spec fn is_held_for(floor: Floor, plant: Plant, now: Moment, slot: Slot) -> Bool {
+  has_gap(floor, slot)
+    and not is_lost(floor, plant, now, slot)
+    and every bodies in floor.lanes { bodies.size == 0 or waits_for(floor, bodies[0], slot) }
+}
+
+// So a body never has to wait while the line is held.
+pub proof fn a_hold_leaves_a_lane(floor: Floor, plant: Plant, now: Moment, body: Slot, held: Slot) {
+  require is_held_for(floor, plant, now, held)
+  require is_next(floor, body) and not floor.cars[body].is_canceled
+  claim any lane in 0..floor.lanes.size {
+    has_room(floor, plant, lane) and not would_lose(floor, plant, now, body, lane, held)
+  }
+
+  prove every bodies in floor.lanes { has_later(floor, bodies, held) == (bodies.size > 0) }
+
+  if every bodies in floor.lanes { bodies.size == 0 or bodies.size >= plant.depth } {
+    only_clear_lanes_have_room(floor, plant.depth, floor.lanes, held)
+  }
+}
+
+proof fn only_clear_lanes_have_room(floor: Floor, depth: Size, lanes: [List<Slot>], slot: Slot) {
+  require every bodies in lanes {
+    bodies.size == 0 or (bodies.size >= depth and waits_for(floor, bodies[0], slot))
+  }
+
+  claim lanes.sum(bodies => room(floor, depth, bodies, slot))
+    == depth * lanes.count(bodies => not has_later(floor, bodies, slot))
+
+  if lanes.size > 0 {
+    only_clear_lanes_have_room(floor, depth, lanes[..lanes.size - 1], slot)
+  }
+}
+
+pub proof fn empty_lanes_lose_nothing(
+  floor: Floor,
+  plant: Plant,
+  now: Moment,
+  body: Slot,
+  lane: Lane,
+  slot: Slot,
+) {
+  require can_enter(floor, plant, body, lane), every bodies in floor.lanes { bodies.size == 0 }
+  claim not would_lose(floor, plant, now, body, lane, slot)
+
+  only_clear_lanes_have_room(floor, plant.depth, floor.lanes, slot)
 }
 
 spec fn has_entered(floor: Floor, after: Floor, body: Slot, lane: Lane) -> Bool {
@@ -109,9 +211,7 @@ proof fn entering_loses_just_those(
   claim would_lose(floor, plant, now, body, lane, slot)
     == (not is_lost(floor, plant, now, slot) and is_cut_off(after, plant.depth, slot))
 
-  prove every car: Slot {
-    gap_rules.waits_for(after, car, slot) == gap_rules.waits_for(floor, car, slot)
-  }
+  prove every car: Slot { waits_for(after, car, slot) == waits_for(floor, car, slot) }
 
   if slot < floor.cars.size and floor.is_open(slot) {
     if slot == body {
@@ -145,9 +245,7 @@ proof fn entering_shortens_conveyor(
   claim later_in_front(after, after.conveyor, slot)
     == later_in_front(floor, floor.conveyor, slot) - Int(slot < body)
 
-  prove every car: Slot {
-    gap_rules.waits_for(after, car, slot) == gap_rules.waits_for(floor, car, slot)
-  }
+  prove every car: Slot { waits_for(after, car, slot) == waits_for(floor, car, slot) }
 
   prove in_front(floor.conveyor, slot) == [body] + in_front(after.conveyor, slot)
   prove later_in_front(after, after.conveyor, slot) == later_in_front(floor, after.conveyor, slot)
@@ -165,9 +263,7 @@ proof fn entering_uses_clear_lane(
   claim clear_lanes(after, slot)
     == clear_lanes(floor, slot) - Int(slot < body and not has_later(floor, floor.lanes[lane], slot))
 
-  prove every car: Slot {
-    gap_rules.waits_for(after, car, slot) == gap_rules.waits_for(floor, car, slot)
-  }
+  prove every car: Slot { waits_for(after, car, slot) == waits_for(floor, car, slot) }
 
   prove every bodies in after.lanes {
     has_later(after, bodies, slot) == has_later(floor, bodies, slot)
@@ -193,9 +289,7 @@ proof fn entering_uses_spare_place(
       - Int(slot > body and has_later(floor, floor.lanes[lane], slot))
 
   entering_shortens_conveyor(floor, after, plant, body, lane, slot)
-  prove every car: Slot {
-    gap_rules.waits_for(after, car, slot) == gap_rules.waits_for(floor, car, slot)
-  }
+  prove every car: Slot { waits_for(after, car, slot) == waits_for(floor, car, slot) }
 
   prove every bodies in after.lanes {
     room(after, plant.depth, bodies, slot) == room(floor, plant.depth, bodies, slot)

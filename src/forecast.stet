@@ -1,6 +1,7 @@
 // What the monitor makes of one floor, at one time.
 import ./advice { Advice }
 import ./entry { EntryAdvice }
+import ./entry_rules { would_lose }
 import ./floor { Floor }
 import ./gap_rules { has_gap, is_lost, stops_line }
 import ./gaps { Gap }
@@ -52,6 +53,35 @@ pub fn Forecast.new(floor: Floor, plant: Plant, now: Moment) -> Forecast {
     }
   }
 
+  claim entry_rules.is_right(floor, plant, now, result.advice, result.entry)
+
+  // No body is sent to a full lane, and a canceled one isn't sent to any.
+  claim if result.entry is :enter(lane, body, _) | :wait(lane, body, _) {
+    floor.lanes[lane].size < plant.depth and not floor.cars[body].is_canceled
+  }
+
+  // ENTER only loses a slot that it owns up to, while the line is held for another.
+  claim if result.entry is :enter(lane, body, losses) {
+    every slot in 0..floor.cars.size {
+      if would_lose(floor, plant, now, body, lane, slot) {
+        losses.has(slot) and result.advice is :hold(held) and held != slot
+      }
+    }
+  }
+
+  // A body only waits if another can leave the lanes, so never during a hold. An App has lanes.
+  claim if result.entry is :lanes_full(_) | :wait(_, _, _) {
+    result.advice is :release(_, _) | :take_out(_, _) or floor.lanes.size == 0
+  } by {
+    if result.entry is :lanes_full(body) and result.advice is :hold(held) {
+      entry_rules.a_hold_leaves_a_lane(floor, plant, now, body, held)
+    }
+
+    if result.entry is :wait(lane, body, losses) and result.advice is :lanes_empty {
+      entry_rules.empty_lanes_lose_nothing(floor, plant, now, body, lane, losses[0])
+    }
+  }
+
   // The watch list has every skipped car and every gap, once each, and nothing else.
   claim every slot in 0..floor.cars.size {
     if floor.is_skipped(slot) { result.watch_list.has(Watched { slot }) }
@@ -85,7 +115,7 @@ pub fn Forecast.new(floor: Floor, plant: Plant, now: Moment) -> Forecast {
   Forecast {
     watch_list: watch_list(floor, open_gaps),
     advice: release,
-    entry: entry.recommend(floor, plant, open_gaps, release),
+    entry: entry.recommend(floor, plant, proof_only(now), open_gaps, release),
     notice_entries: notices.entries(floor),
   }
 }

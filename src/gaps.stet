@@ -356,7 +356,7 @@ fn later_cars_arriving_first(floor: Floor) -> List<Size> {
   counts
 }
 
-spec fn is_rising(slots: [Slot]) -> Bool {
+pub spec fn is_rising(slots: [Slot]) -> Bool {
   every j in 0..slots.size {
     every i in 0..j { slots[i] < slots[j] }
   }
