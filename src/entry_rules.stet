@@ -180,8 +180,6 @@ pub proof fn empty_lanes_lose_nothing(
 ) {
   require can_enter(floor, plant, body, lane), every bodies in floor.lanes { bodies.size == 0 }
   claim not would_lose(floor, plant, now, body, lane, slot)
-
-  only_clear_lanes_have_room(floor, plant.depth, floor.lanes, slot)
 }
 
 spec fn has_entered(floor: Floor, after: Floor, body: Slot, lane: Lane) -> Bool {
@@ -244,8 +242,6 @@ proof fn entering_shortens_conveyor(
   require slot != body
   claim later_in_front(after, after.conveyor, slot)
     == later_in_front(floor, floor.conveyor, slot) - Int(slot < body)
-
-  prove every car: Slot { waits_for(after, car, slot) == waits_for(floor, car, slot) }
 
   prove in_front(floor.conveyor, slot) == [body] + in_front(after.conveyor, slot)
   prove later_in_front(after, after.conveyor, slot) == later_in_front(floor, after.conveyor, slot)
