@@ -83,7 +83,7 @@ None.
   kept in view.
 - Until Tab is pressed, the lanes that are kept in view can't be scrolled away, even by the mouse or while
   no list is shown. They come back at the next Tab, or when a list appears and takes the arrows.
-- On a short screen the lanes give up rows, so that both lines of advice and a row of the watch list show
-  on 80 by 12.
+- To keep a row of the watch list on a short screen, the lanes shrink to one, and then lose their border
+  and title. On 80 by 12 that leaves three rows for warnings and messages. A fourth takes the list's row.
 - There can be 1 to 1,000 lanes, of 1 to 1,000 bodies each. Speed with thousands of bodies in one lane
   doesn't matter.
