@@ -1,7 +1,12 @@
 # Notes
 
 ## Open questions
-None.
+- May a kept lane be given up for anything but a scan of its body? The ticket says to stay with it, but
+  rules 9 and 10 forbid that once it's full, or would lose a slot with no HOLD, or would lose the slot
+  that's held for. For now those rules win, and the advice is then worked out afresh.
+- During a HOLD, should a kept lane that loses some other slot give way to one that loses none? Rule 10
+  allows it to stay, so for now it does, and the advice says which slot it loses. Giving way would save
+  that slot, if the operator reset the transfer.
 
 ## Rules that must always hold
 1. I'm only told to release a car that's at the front of its lane.
@@ -21,6 +26,10 @@ None.
     never loses the slot that's held for.
 11. The screen never says WAIT and HOLD together.
 12. The entry advice is about the first body in the Arriving row, and is never stale.
+13. While the monitor runs, a better fit alone never changes the lane that ENTER names for a body on
+    its way.
+14. A lane that was kept for one body has no bearing on the advice for another.
+15. Keeping a lane changes nothing in the release advice, gaps, countdowns, notices or logs.
 
 ## Other rules
 - Scans of different cars count in the order of their lines. In the countdowns, a time in the future
@@ -81,6 +90,11 @@ None.
   the future.
 - The lane that TAKE OUT names counts as the lane to release. The one that WAIT names isn't marked, or
   kept in view.
+- A lane is only kept once the screen has shown it, so not while the monitor is catching up on the logs.
+- A kept lane outlasts a WAIT, which still names the lane that fits best. If ENTER has to name another
+  lane, that one is kept instead.
+- A rewritten scans.log leaves a body its kept lane, even while another body is put ahead of it, so long
+  as the same `paint` scan is still its last that counts.
 - Until Tab is pressed, the lanes that are kept in view can't be scrolled away, even by the mouse or while
   no list is shown. They come back at the next Tab, or when a list appears and takes the arrows.
 - To keep a row of the watch list on a short screen, the lanes shrink to one, and then lose their border
