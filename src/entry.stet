@@ -17,6 +17,9 @@ pub type EntryAdvice =
   | enter(Lane, Slot, losses: List<Slot>)  // There are only losses while the line is held.
   | wait(Lane, Slot, losses: List<Slot>)   // A release may free a better place than this lane.
 
+// The lane that ENTER last named for each body that's still on its way.
+pub type KeptLanes = Map<Slot, Lane>
+
 spec fn are_all_gaps(floor: Floor, plant: Plant, now: Moment, open_gaps: [Gap]) -> Bool {
   gaps.are_in_order(open_gaps)
     and (every gap in open_gaps { gaps.is_right(floor, plant, now, gap) })
@@ -42,10 +45,11 @@ pub fn recommend(
   now: ProofOnly<Moment>,
   open_gaps: [Gap],
   release: Advice,
+  kept_lanes: KeptLanes,
 ) -> EntryAdvice {
   proved require are_all_gaps(floor, plant, now, open_gaps)
   proved require if release is :hold(held) { rules.is_held_for(floor, plant, now, held) }
-  claim rules.is_right(floor, plant, now, release, result)
+  claim rules.is_right(floor, plant, now, release, kept_lanes, result)
 
   body = floor.conveyor.first() else return :nothing_arriving
   if floor.cars[body].is_canceled { return :keep_out(body) }
@@ -74,6 +78,14 @@ pub fn recommend(
     }
   } by {
     margin_tells_loss(floor, plant, now, body, candidate, gap)
+  }
+
+  // A kept lane stays for as long as ENTER may name it, however well the others fit.
+  kept_lane = kept_lanes.get(body)
+  if by_fit.first_where(candidate => kept_lane == candidate.lane) is some(kept) {
+    losses = kept.losses(body, open_gaps)
+    may_enter = if release is :hold(held) { not losses.has(held) } else { losses.is_empty() }
+    if may_enter { return :enter(kept.lane, body, losses) }
   }
 
   best = by_fit.first() else return :lanes_full(body)

@@ -8,7 +8,7 @@ import ./helpers { start }
 const plants_per_seed = 100
 const car_count = 10
 
-data Shift { floor: Floor, plant: Plant }
+data Shift { floor: Floor, plant: Plant, kept_lanes: KeptLanes = Map() }
 
 fn random_shift(edit rng: random.Rng) -> Shift {
   (lanes, depth) = (1 + rng.below(4), 1 + rng.below(3))
@@ -31,7 +31,7 @@ fn random_shift(edit rng: random.Rng) -> Shift {
   Shift { floor, plant }
 }
 
-fn Shift.forecast(self) -> Forecast { Forecast.new(@floor, @plant, start) }
+fn Shift.forecast(self) -> Forecast { Forecast.new(@floor, @plant, start, @kept_lanes) }
 
 fn Shift.would_lose(self, body: Slot, lane: Lane) -> List<Slot> {
   var after = copy @floor
@@ -94,6 +94,52 @@ test "the random plants reach every rule" {
   var rng = random.new(1), rules = Set<Int>()
   for _ in 0..2000 { rules.add(random_shift(edit rng).slow_advice().0) }
   expect rules.size == 6
+}
+
+// Returns none if the arriving body has no kept lane, or if the rules for ENTER forbid that lane.
+fn Shift.slow_stay(self) -> EntryAdvice? {
+  body = try @floor.conveyor.first()
+  lane = try @kept_lanes.get(body)
+  if @floor.cars[body].is_canceled or @floor.lanes[lane].size >= @plant.depth { return none }
+
+  losses = @would_lose(body, lane)
+  for slot in losses {
+    :hold(held) = @forecast().advice else return none
+    if slot == held { return none }
+  }
+
+  :enter(lane, body, losses)
+}
+
+fn Shift.keep_random_lanes(edit self, edit rng: random.Rng) {
+  for body in @floor.conveyor {
+    if rng.below(4) > 0 { @kept_lanes[body] = rng.below(@plant.lanes) }
+  }
+}
+
+test "a body stays with its own kept lane wherever that's allowed, and nothing else changes" (
+  seed: u64,
+) {
+  var rng = random.new(seed)
+  for _ in 0..plants_per_seed {
+    var shift = random_shift(edit rng)
+    afresh = shift.forecast()
+    shift.keep_random_lanes(edit rng)
+    expect shift.forecast() == Forecast { ..afresh, entry: shift.slow_stay() else afresh.entry }
+  }
+}
+
+test "the random kept lanes overrule the fit, both with a loss and without" {
+  var rng = random.new(1), has_losses = Set<Bool>()
+  for _ in 0..2000 {
+    var shift = random_shift(edit rng)
+    shift.keep_random_lanes(edit rng)
+    if shift.slow_stay() is some(stay) and stay != shift.slow_advice().1 {
+      has_losses.add(stay is :enter(_, _, [_, ..]))
+    }
+  }
+
+  expect has_losses.size == 2
 }
 
 // A WAIT under a HOLD would stop the plant for good. The clock stands still, and travel takes no

@@ -1,7 +1,7 @@
 // How well a lane fits an arriving body, and which slots it would lose. None of this runs:
 // `entry.recommend` is proved to go by it, so it mustn't call that module's code.
 import ./advice { Advice }
-import ./entry { EntryAdvice }
+import ./entry { EntryAdvice, KeptLanes }
 import ./floor { Floor, Lane }
 import ./gap_rules {
   clear_lanes, has_gap, has_later, in_front, is_cut_off, is_lost, is_owed, later_in_front, room,
@@ -79,9 +79,45 @@ spec fn are_losses(
   }
 }
 
+// Whether ENTER may name this lane at all. How well it fits plays no part.
+pub spec fn may_name(
+  floor: Floor,
+  plant: Plant,
+  now: Moment,
+  release: Advice,
+  body: Slot,
+  lane: Lane,
+) -> Bool {
+  can_enter(floor, plant, body, lane)
+    and if release is :hold(held) {
+      not would_lose(floor, plant, now, body, lane, held)
+    } else {
+      not loses_a_slot(floor, plant, now, body, lane)
+    }
+}
+
+pub spec fn is_right(
+  floor: Floor,
+  plant: Plant,
+  now: Moment,
+  release: Advice,
+  kept_lanes: KeptLanes,
+  entry: EntryAdvice,
+) -> Bool {
+  if floor.conveyor.first() is some(next)
+      and kept_lanes.get(next) is some(kept)
+      and may_name(floor, plant, now, release, next, kept) {
+    entry is :enter(lane, body, losses)
+      and (lane, body) == (kept, next)
+      and are_losses(floor, plant, now, body, lane, losses)
+  } else {
+    is_right_afresh(floor, plant, now, release, entry)
+  }
+}
+
 // A lane is only passed over for one that fits worse if it would lose a slot. If they all would,
 // that has to be the slot that the line is held for.
-pub spec fn is_right(
+spec fn is_right_afresh(
   floor: Floor,
   plant: Plant,
   now: Moment,

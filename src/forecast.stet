@@ -1,6 +1,6 @@
 // What the monitor makes of one floor, at one time.
 import ./advice { Advice }
-import ./entry { EntryAdvice }
+import ./entry { EntryAdvice, KeptLanes }
 import ./entry_rules { would_lose }
 import ./floor { Floor }
 import ./gap_rules { has_gap, is_lost, stops_line }
@@ -19,7 +19,12 @@ pub data Forecast {
   notice_entries: List<notices.Entry>,
 }
 
-pub fn Forecast.new(floor: Floor, plant: Plant, now: Moment) -> Forecast {
+pub fn Forecast.new(
+  floor: Floor,
+  plant: Plant,
+  now: Moment,
+  kept_lanes: KeptLanes = Map(),
+) -> Forecast {
   claim if result.advice is :release(lane, slot) | :take_out(lane, slot) {
     advice.is_front(floor, lane, slot) and floor.cars[slot].place == :lane(lane)
   }
@@ -53,7 +58,7 @@ pub fn Forecast.new(floor: Floor, plant: Plant, now: Moment) -> Forecast {
     }
   }
 
-  claim entry_rules.is_right(floor, plant, now, result.advice, result.entry)
+  claim entry_rules.is_right(floor, plant, now, result.advice, kept_lanes, result.entry)
 
   // No body is sent to a full lane, and a canceled one isn't sent to any.
   claim if result.entry is :enter(lane, body, _) | :wait(lane, body, _) {
@@ -115,7 +120,7 @@ pub fn Forecast.new(floor: Floor, plant: Plant, now: Moment) -> Forecast {
   Forecast {
     watch_list: watch_list(floor, open_gaps),
     advice: release,
-    entry: entry.recommend(floor, plant, proof_only(now), open_gaps, release),
+    entry: entry.recommend(floor, plant, proof_only(now), open_gaps, release, kept_lanes),
     notice_entries: notices.entries(floor),
   }
 }
