@@ -1,7 +1,8 @@
 // What the monitor knows. There are no ports here, so the caller passes in each file's contents.
+import ./entry { KeptLanes }
 import ./floor { Floor, Refusal, keeps_skipped }
 import ./forecast { Forecast }
-import ./logs { BadLine, Follower }
+import ./logs { BadLine, Follower, Scan }
 import ./order { Misplaced }
 import ./plan { Plan, Slot, slot_number }
 import ./plant { Plant }
@@ -9,7 +10,7 @@ import ./plant { Plant }
 // A line of a log that was ignored.
 pub data BadEntry { file: Text, line: logs.Line, reason: Text }
 
-pub data CountedScan { line_number: Int, time: Moment }
+pub data CountedScan { line_number: Int, scan: Scan }
 
 pub type App {
   pub readonly plan: Plan,
@@ -21,10 +22,11 @@ pub type App {
   pub readonly scans: Follower = Follower.new(),
   pub readonly decisions: Follower = Follower.new(),
   pub readonly now: Moment,
+  pub readonly kept_lanes: KeptLanes = Map(),
   pub readonly forecast: Forecast,
 }
   // What the screen reads is never older than the floor that it draws.
-  claim @forecast == Forecast.new(@floor, @plant, @now)
+  claim @forecast == Forecast.new(@floor, @plant, @now, @kept_lanes)
   claim @misplaced == order.misplaced(@floor.painted)
   claim every row in @forecast.watch_list {
     row.slot < @floor.cars.size and @floor.is_owed(row.slot)
@@ -45,6 +47,7 @@ pub fn App.read_scans(edit self, contents: [u8]) {
   news = @scans.read(contents)
   if news.lines.is_empty() { return }
 
+  trips = @kept_lanes.map((body, _) => (body, last_trip(@counted_scans, body)))
   line_was_at = @floor.line_at
   if news.starts_over {
     @floor = @floor.without_scans()
@@ -59,7 +62,7 @@ pub fn App.read_scans(edit self, contents: [u8]) {
         and @floor.cars[slot].is_canceled == car.is_canceled
     }
 
-    time = apply_scan(edit @floor, @plan, line.text) catch e {
+    scan = apply_scan(edit @floor, @plan, line.text) catch e {
       reason = match e {
         BadLine(problem) => problem.message
         Refusal(refusal) => refusal.message
@@ -69,22 +72,31 @@ pub fn App.read_scans(edit self, contents: [u8]) {
       continue
     }
 
-    @counted_scans.push(CountedScan { line_number: line.number, time })
+    @counted_scans.push(CountedScan { line_number: line.number, scan })
   }
 
   if news.starts_over and @floor.line_at < line_was_at {
     panic("starting over repeats every build")
   }
 
+  @kept_lanes.retain((body, _) => trips.has((body, last_trip(@counted_scans, body))))
   @misplaced = order.misplaced(@floor.painted)
-  @forecast = Forecast.new(@floor, @plant, @now)
+  @forecast = Forecast.new(@floor, @plant, @now, @kept_lanes)
 }
 
-// Returns the time of the scan.
-fn apply_scan(edit floor: Floor, plan: Plan, line: Str) -> Moment {
+// A trip is known by the scan that began it and not by its line, since a rewritten log is replayed
+// with its lines moved. `alike` tells apart the trips whose scans have the same time.
+data Trip { scan: Scan, alike: Size }
+
+fn last_trip(scans: [CountedScan], body: Slot) -> Trip? {
+  last = try scans.last_where(counted => counted.scan.slot == body)
+  Trip { scan: last.scan, alike: scans.count(counted => counted.scan == last.scan) }
+}
+
+fn apply_scan(edit floor: Floor, plan: Plan, line: Str) -> Scan {
   scan = logs.parse_scan(plan, line)
   floor.scan(scan.slot, scan.checkpoint, scan.time)
-  scan.time
+  scan
 }
 
 pub fn App.read_decisions(edit self, contents: [u8]) {
@@ -101,7 +113,7 @@ pub fn App.read_decisions(edit self, contents: [u8]) {
     @floor.decide(ruling.slot, ruling.decision)
   }
 
-  @forecast = Forecast.new(@floor, @plant, @now)
+  @forecast = Forecast.new(@floor, @plant, @now, @kept_lanes)
 }
 
 // As in "12 (K1012)".
@@ -115,7 +127,16 @@ pub fn App.has_log_lost_lines(self) -> Bool {
 
 // The first scan that counted and is dated more than a minute from now.
 pub fn App.future_scan(self) -> CountedScan? {
-  @counted_scans.first_where(scan => scan.time > @now + 1m)
+  @counted_scans.first_where(counted => counted.scan.time > @now + 1m)
+}
+
+// Call this once the advice is on the screen. The operator never saw the forecasts in between.
+pub fn App.keep_named_lane(edit self) {
+  :enter(lane, body, _) = @forecast.entry else return
+  if @kept_lanes.get(body) == lane { return }
+
+  @kept_lanes[body] = lane
+  @forecast = Forecast.new(@floor, @plant, @now, @kept_lanes)
 }
 
 // Moves the clock on.
@@ -123,5 +144,5 @@ pub fn App.refresh(edit self, now: Moment) {
   claim @now == now and @floor == old @floor
 
   @now = now
-  @forecast = Forecast.new(@floor, @plant, now)
+  @forecast = Forecast.new(@floor, @plant, now, @kept_lanes)
 }

@@ -115,6 +115,7 @@ fn run_on_screen(path: Path, edit app: App) -> ui.Ending {
     ui.run_without_undo(view: (edit provider) => with ui.View = edit provider {
       if ui.every("logs", read_interval) { catch_up(path, edit app, edit screen) }
       view.show(app, edit screen)
+      app.keep_named_lane()  // This needs no handler, since it does nothing the second time.
       if screen.request.take() is some(request) { carry_out(path, edit app, edit screen, request) }
     })
   })

@@ -424,3 +424,33 @@ test "a body waits while every lane is full, and is kept out once it's canceled"
     expect shows(second, "Nothing is arriving")
   })
 }
+
+test "a lane is kept until a restart, so two monitors may name different ones" with scenarios {
+  with_plan(() => {
+    now = Clock.now()
+    scans = "{now} K1 lane 3\n{now} K2 paint\n"
+    write_file("shift/scans.log", scans)
+    first = start_monitor()
+    expect shows(first, "ENTER LANE 3: 2 (K2)")
+    write_file("shift/scans.log", "{scans}{now} K1 line\n")
+    expect shows(first, "The lanes are empty")
+
+    second = start_monitor()
+    expect shows(second, "ENTER LANE 1: 2 (K2)")
+    scenarios.wait(2s)
+    expect screen(first).contains("ENTER LANE 3: 2 (K2)")
+    expect read_file("shift/decisions.log") is none
+  })
+}
+
+// Between reading the two logs, the monitor would have named lane 3.
+test "a lane that the screen never showed isn't kept" with scenarios {
+  is_running = each(false, true)
+  with_plan(() => {
+    running = if is_running { start_monitor() } else { none }
+    now = Clock.now()
+    write_file("shift/decisions.log", "{now} K1 cancel\n")
+    write_file("shift/scans.log", "{now} K1 lane 3\n{now} K2 paint\n")
+    expect shows(running else start_monitor(), "ENTER LANE 1: 2 (K2)")
+  })
+}

@@ -149,7 +149,7 @@ fn next_slot(app: App) -> Text {
 }
 
 fn scan_age(app: App) -> Text {
-  last = app.counted_scans.last()?.time else return "No scans yet"
+  last = app.counted_scans.last()?.scan.time else return "No scans yet"
   if last > app.now {
     "Last scan {words.minutes(last - app.now)} ahead"
   } else {

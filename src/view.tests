@@ -28,7 +28,10 @@ fn Desk.scan(edit self, scans: Str) {
 
 fn Desk.frame(edit self) -> tui.Frame {
   @app.refresh(@now)
-  @session.render((edit provider) => with ui.View = edit provider { show(@app, edit @screen) })
+  @session.render((edit provider) => with ui.View = edit provider {
+    show(@app, edit @screen)
+    @app.keep_named_lane()
+  })
 }
 
 // Returns the screen, with each run of spaces as one.
@@ -643,6 +646,9 @@ test "the lanes to release and to enter are both in view, if they fit together" 
   expect desk.entry_line() == "ENTER LANE 9: 3 (K3)"
   expect desk.text().contains("◀ Lane 6 ") and desk.text().contains("Lane 9 ")
   desk.scan("K2 lane 20")
+  expect desk.entry_line() == "ENTER LANE 9: 3 (K3)" and desk.text().contains("Lane 9 ")
+
+  desk = entry_desk("K1 lane 6, K2 lane 9, K4 repair, K3 paint, K2 lane 20", lanes: 20)
   expect desk.entry_line() == "ENTER LANE 20: 3 (K3)" and desk.text().contains("◀ Lane 6 ")
 
   desk.session.resize((80, 12))
@@ -735,4 +741,74 @@ test "the arrows stay where Tab left them when a message takes the lanes' border
   text = desk.press(down)
   expect not text.contains("Holding lanes") and text.contains("Lane 10") == has_tabbed
   expect desk.screen.cursor.slot == if has_tabbed { 3 } else { 4 }
+}
+
+// Lane 3 was named for K2, and lane 1 has since come to fit better.
+fn desk_keeping_lane_3() -> Desk {
+  var desk = entry_desk("K1 lane 3, K2 paint")
+  expect desk.entry_line() == "ENTER LANE 3: 2 (K2)"
+  desk.scan("K1 line")
+  expect desk.entry_line() == "ENTER LANE 3: 2 (K2)"
+  desk
+}
+
+test "the entry mark stays with the kept lane" {
+  var desk = desk_keeping_lane_3()
+  text = desk.text()
+  expect text.contains("Lane 3 │ · · · · · · │ 0/6 ← enter") and text.count("← enter") == 1
+}
+
+test "a lane is kept while a better one empties" {
+  var desk = entry_desk("K1 lane 1, K2 lane 1, K3 paint", lanes: 2, depth: 2)
+  expect desk.entry_line() == "ENTER LANE 2: 3 (K3)"
+  desk.scan("K1 line")
+  expect desk.release_line() == "RELEASE LANE 1: 2 (K2)"
+  expect desk.entry_line() == "ENTER LANE 2: 3 (K3)"
+  desk.scan("K2 line")
+  expect desk.entry_line() == "ENTER LANE 2: 3 (K3)"
+}
+
+test "a scan into another lane is believed, and the next body gets its own choice" {
+  var desk = desk_keeping_lane_3()
+  desk.scan("K3 paint")
+  expect desk.entry_line() == "ENTER LANE 3: 2 (K2)"
+  desk.scan("K2 lane 4")
+  expect desk.text().contains("Lane 4 │ 2 ·") and desk.entry_line() == "ENTER LANE 4: 3 (K3)"
+}
+
+test "a body that comes back from repair gets a fresh choice" {
+  var desk = desk_keeping_lane_3()
+  if each(false, true) {
+    desk.scan("K2 repair, K2 paint")
+  } else {
+    desk.scan("K2 repair")
+    expect desk.entry_line() == "Nothing is arriving"
+    desk.scan("K2 paint")
+  }
+
+  expect desk.entry_line() == "ENTER LANE 1: 2 (K2)"
+}
+
+test "a scan that's ignored leaves a body its kept lane" {
+  var desk = desk_keeping_lane_3()
+  (scan, offset) = each(("K2 paint", 1s), ("K2 lane 5", 0s), ("K2 repair", 0s - 1s))
+  desk.now += offset
+  desk.scan(scan)
+  expect desk.app.bad_entries.size == 1 and desk.entry_line() == "ENTER LANE 3: 2 (K2)"
+}
+
+test "a lane that only WAIT has named isn't kept" {
+  var desk = entry_desk("K1 lane 1, K2 lane 1, K5 lane 2, K3 paint", lanes: 2, depth: 2)
+  expect desk.entry_line() == "WAIT with 3 (K3): lane 2 would lose slot 3"
+  desk.scan("K1 line, K5 out")
+  expect desk.entry_line() == "ENTER LANE 1: 3 (K3)"
+}
+
+test "a kept lane stays in view" {
+  var desk = entry_desk("K1 lane 15, K2 paint", lanes: 20)
+  expect desk.entry_line() == "ENTER LANE 15: 2 (K2)"
+  desk.scan("K1 line")
+  expect desk.release_line() == "The lanes are empty"
+  expect desk.entry_line() == "ENTER LANE 15: 2 (K2)"
+  expect desk.text().contains("Lane 15 │ · · · · · · │ 0/6 ← enter")
 }
