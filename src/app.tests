@@ -1,5 +1,7 @@
+import random
 import time
-import ./helpers { Step, few_cars, few_lanes, floor_after, numbered_plan, start }
+import ./floor { Lane }
+import ./helpers { Step, few_cars, few_lanes, floor_after, numbered_plan, start, take_step }
 
 fn new_app() -> App {
   var app =
@@ -135,4 +137,69 @@ test "just the repeated and late scans are ignored, with the reason, and they ch
   // A log that's cut and put back is replayed.
   for contents in ["", log] { app.read_scans(contents) }
   expect app == restarted
+}
+
+// Returns the entry advice, as the screen would show it after reading this log.
+fn App.show_after(edit self, scans: Str) -> entry.EntryAdvice {
+  @read_scans(scans)
+  @keep_named_lane()
+  @forecast.entry
+}
+
+test "a rewritten log only ends a kept lane if the body has made another trip" {
+  (entered, painted, built) = (log_line(:enter(0, 2)), log_line(:paint(1)), log_line(:build(0)))
+  log = entered + painted + built
+  earlier = time.format(start - 1m)
+  (rewritten, lane) = each(
+    ("", 2),
+    (painted + entered + built, 2),
+    (log_line(:repair(1)) + log, 2),
+    ("{earlier} K2 paint\n{earlier} K2 repair\n{log}", 2),
+    (log.replace("{time.format(start)} K2", "{earlier} K2"), 2),
+    ("\n{log}{log_line(:repair(1))}{painted}", 0),
+  )
+
+  var app = new_app()
+  expect app.show_after(entered + painted) == :enter(2, 1, [])
+  expect app.show_after(log) == :enter(2, 1, [])
+  expect app.show_after(rewritten) == :enter(lane, 1, [])
+}
+
+test "a body has its kept lane back after one that a rewritten log put ahead of it" {
+  log = scan_log([:enter(0, 2), :paint(1)])
+  var app = new_app()
+  expect app.show_after(log) == :enter(2, 1, [])
+  rewritten = log_line(:paint(2)) + log + log_line(:build(0))
+  expect app.show_after(rewritten) == :enter(0, 2, [])
+  expect app.show_after(rewritten + log_line(:out(2))) == :enter(2, 1, [])
+}
+
+// `named` is what the operator would remember. Each seed stands for a long run, since it takes
+// several steps for another lane to fit better.
+test "the kept lanes are those that were shown since each body's last scan" (seed: u64) {
+  var rng = random.new(seed), app = new_app(), floor = floor_after([]), log = ""
+  var named = Map<Slot, Lane>()
+  for _ in 0..60 {
+    car = rng.below(few_cars)
+    step: Step = match rng.below(8) {
+      0..=2 => :paint(car)
+      3 | 4 => :enter(car, rng.below(few_lanes))
+      5 => :repair(car)
+      else => :out(car)
+    }
+
+    place = floor.cars[car].place
+    take_step(edit floor, step)
+    if floor.cars[car].place != place { _ = named.swap_remove(car) }
+    log.add(log_line(step))
+
+    // A blank line at the top has the log replayed, and some lines are only read with later ones.
+    if rng.below(5) == 0 { log.insert(0, "\n") }
+    if rng.below(3) == 0 { continue }
+
+    expected = Forecast.new(floor, app.plant, start, named)
+    expect app.show_after(log) == expected.entry and app.forecast == expected
+    if expected.entry is :enter(lane, body, _) { named[body] = lane }
+    expect app.kept_lanes == named
+  }
 }

@@ -812,3 +812,47 @@ test "a kept lane stays in view" {
   expect desk.entry_line() == "ENTER LANE 15: 2 (K2)"
   expect desk.text().contains("Lane 15 │ · · · · · · │ 0/6 ← enter")
 }
+
+test "a kept lane that fills up gives way to another, which is kept in turn" {
+  var desk = entry_desk("K1 lane 3, K4 paint", depth: 2)
+  expect desk.entry_line() == "ENTER LANE 3: 4 (K4)"
+  desk.scan("K2 lane 3")
+  expect desk.entry_line() == "ENTER LANE 1: 4 (K4)"
+  desk.scan("K1 line")
+  expect desk.entry_line() == "ENTER LANE 1: 4 (K4)"
+}
+
+test "a kept lane gives way rather than lose a slot while the line can run" {
+  var desk = entry_desk("K1 lane 3, K2 paint")
+  expect desk.entry_line() == "ENTER LANE 3: 2 (K2)"
+  desk.scan("K3 lane 3")
+  expect desk.entry_line() == "ENTER LANE 1: 2 (K2)"
+}
+
+test "a kept lane outlasts a WAIT" {
+  var desk = entry_desk("K1 lane 2, K4 paint", lanes: 2, depth: 2)
+  expect desk.entry_line() == "ENTER LANE 2: 4 (K4)"
+  (scans, reason) = each(
+    ("K2 lane 2, K3 lane 1, K5 lane 1", "every lane is full"),
+    ("K2 lane 2, K5 lane 1", "lane 1 would lose slot 4"),
+  )
+
+  desk.scan(scans)
+  expect desk.entry_line() == "WAIT with 4 (K4): {reason}"
+  desk.scan("K1 line, K2 line, K3 lane 1, K5 out")
+  expect desk.entry_line() == "ENTER LANE 2: 4 (K4)"
+}
+
+test "while the line is held, a kept lane stays at a loss and says so" {
+  var desk = entry_desk("K1 repair, K3 lane 1, K4 lane 2, K2 paint", lanes: 3, depth: 2)
+  expect desk.entry_line() == "ENTER LANE 1: 2 (K2), which loses slot 2"
+  desk.scan("K4 out")
+  expect desk.release_line() == "HOLD for 1 (K1), in repair"
+  expect desk.entry_line() == "ENTER LANE 1: 2 (K2), which loses slot 2"
+}
+
+test "a canceled body is kept out, whatever lane it had" {
+  var desk = desk_keeping_lane_3()
+  desk.decide("K2 cancel")
+  expect desk.entry_line() == "KEEP OUT 2 (K2): canceled" and not desk.text().contains("← enter")
+}
