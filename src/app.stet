@@ -44,6 +44,9 @@ pub fn App.new(take plan: Plan, plant: Plant) -> App {
 }
 
 pub fn App.read_scans(edit self, contents: [u8]) {
+  // A scan can end a kept lane, but can't start or change one.
+  claim every body, lane in @kept_lanes { (old @kept_lanes).get(body) == lane }
+
   news = @scans.read(contents)
   if news.lines.is_empty() { return }
 
@@ -100,6 +103,8 @@ fn apply_scan(edit floor: Floor, plan: Plan, line: Str) -> Scan {
 }
 
 pub fn App.read_decisions(edit self, contents: [u8]) {
+  claim @kept_lanes == old @kept_lanes
+
   news = @decisions.read(logs.with_last_line_ended(contents))
   if news.lines.is_empty() { return }
   if news.starts_over { @bad_entries.retain(entry => entry.file != "decisions.log") }
@@ -132,6 +137,20 @@ pub fn App.future_scan(self) -> CountedScan? {
 
 // Call this once the advice is on the screen. The operator never saw the forecasts in between.
 pub fn App.keep_named_lane(edit self) {
+  claim identical(self, App { ..old self, kept_lanes: @kept_lanes, forecast: @forecast })
+  claim every slot: Slot {
+    if (old @forecast).entry is :enter(lane, body, _) and body == slot {
+      @kept_lanes.get(slot) == lane
+    } else {
+      @kept_lanes.get(slot) == (old @kept_lanes).get(slot)
+    }
+  }
+
+  // What the operator has just read stands.
+  claim if (old @forecast).entry is :enter(lane, body, _) {
+    @forecast.entry is :enter(kept, next, _) and kept == lane and next == body
+  }
+
   :enter(lane, body, _) = @forecast.entry else return
   if @kept_lanes.get(body) == lane { return }
 
@@ -141,7 +160,7 @@ pub fn App.keep_named_lane(edit self) {
 
 // Moves the clock on.
 pub fn App.refresh(edit self, now: Moment) {
-  claim @now == now and @floor == old @floor
+  claim @now == now and @floor == old @floor and @kept_lanes == old @kept_lanes
 
   @now = now
   @forecast = Forecast.new(@floor, @plant, now, @kept_lanes)

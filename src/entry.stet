@@ -51,6 +51,54 @@ pub fn recommend(
   proved require if release is :hold(held) { rules.is_held_for(floor, plant, now, held) }
   claim rules.is_right(floor, plant, now, release, kept_lanes, result)
 
+  stay(floor, plant, now, open_gaps, release, kept_lanes)
+    else choose_afresh(floor, plant, now, open_gaps, release)
+}
+
+// A kept lane stays for as long as ENTER may name it, however well the others fit.
+fn stay(
+  floor: Floor,
+  plant: Plant,
+  now: ProofOnly<Moment>,
+  open_gaps: [Gap],
+  release: Advice,
+  kept_lanes: KeptLanes,
+) -> EntryAdvice? {
+  proved require are_all_gaps(floor, plant, now, open_gaps)
+  claim (result is not none) == rules.can_stay(floor, plant, now, release, kept_lanes)
+  claim if result is some(entry) {
+    rules.is_right(floor, plant, now, release, kept_lanes, entry)
+  }
+
+  body = try floor.conveyor.first()
+  lane = try kept_lanes.get(body)
+  if floor.cars[body].is_canceled { return none }
+
+  kept = try candidates(floor, plant).first_where(candidate => candidate.lane == lane)
+  prove every gap in open_gaps {
+    kept.loses(body, gap) == rules.would_lose(floor, plant, now, body, lane, gap.slot)
+  } by {
+    margin_tells_loss(floor, plant, now, body, kept, gap)
+  }
+
+  losses = kept.losses(body, open_gaps)
+  prove rules.are_losses(floor, plant, now, body, lane, losses)
+  prove losses.is_empty() != rules.loses_a_slot(floor, plant, now, body, lane)
+  may_enter = if release is :hold(held) { not losses.has(held) } else { losses.is_empty() }
+  if may_enter { :enter(lane, body, losses) } else { none }
+}
+
+fn choose_afresh(
+  floor: Floor,
+  plant: Plant,
+  now: ProofOnly<Moment>,
+  open_gaps: [Gap],
+  release: Advice,
+) -> EntryAdvice {
+  proved require are_all_gaps(floor, plant, now, open_gaps)
+  proved require if release is :hold(held) { rules.is_held_for(floor, plant, now, held) }
+  claim rules.is_right_afresh(floor, plant, now, release, result)
+
   body = floor.conveyor.first() else return :nothing_arriving
   if floor.cars[body].is_canceled { return :keep_out(body) }
 
@@ -78,14 +126,6 @@ pub fn recommend(
     }
   } by {
     margin_tells_loss(floor, plant, now, body, candidate, gap)
-  }
-
-  // A kept lane stays for as long as ENTER may name it, however well the others fit.
-  kept_lane = kept_lanes.get(body)
-  if by_fit.first_where(candidate => kept_lane == candidate.lane) is some(kept) {
-    losses = kept.losses(body, open_gaps)
-    may_enter = if release is :hold(held) { not losses.has(held) } else { losses.is_empty() }
-    if may_enter { return :enter(kept.lane, body, losses) }
   }
 
   best = by_fit.first() else return :lanes_full(body)

@@ -66,7 +66,7 @@ pub spec fn loses_a_slot(floor: Floor, plant: Plant, now: Moment, body: Slot, la
   any slot in 0..floor.cars.size { would_lose(floor, plant, now, body, lane, slot) }
 }
 
-spec fn are_losses(
+pub spec fn are_losses(
   floor: Floor,
   plant: Plant,
   now: Moment,
@@ -79,15 +79,16 @@ spec fn are_losses(
   }
 }
 
-// Whether ENTER may name this lane at all. How well it fits plays no part.
-pub spec fn may_name(
+// Whether the arriving body has a kept lane that ENTER may still name. Its fit plays no part.
+pub spec fn can_stay(
   floor: Floor,
   plant: Plant,
   now: Moment,
   release: Advice,
-  body: Slot,
-  lane: Lane,
+  kept_lanes: KeptLanes,
 ) -> Bool {
+  body = floor.conveyor.first() else return false
+  lane = kept_lanes.get(body) else return false
   can_enter(floor, plant, body, lane)
     and if release is :hold(held) {
       not would_lose(floor, plant, now, body, lane, held)
@@ -104,11 +105,10 @@ pub spec fn is_right(
   kept_lanes: KeptLanes,
   entry: EntryAdvice,
 ) -> Bool {
-  if floor.conveyor.first() is some(next)
-      and kept_lanes.get(next) is some(kept)
-      and may_name(floor, plant, now, release, next, kept) {
+  if can_stay(floor, plant, now, release, kept_lanes) {
     entry is :enter(lane, body, losses)
-      and (lane, body) == (kept, next)
+      and is_next(floor, body)
+      and kept_lanes.get(body) == lane
       and are_losses(floor, plant, now, body, lane, losses)
   } else {
     is_right_afresh(floor, plant, now, release, entry)
@@ -117,7 +117,7 @@ pub spec fn is_right(
 
 // A lane is only passed over for one that fits worse if it would lose a slot. If they all would,
 // that has to be the slot that the line is held for.
-spec fn is_right_afresh(
+pub spec fn is_right_afresh(
   floor: Floor,
   plant: Plant,
   now: Moment,

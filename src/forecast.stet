@@ -74,6 +74,13 @@ pub fn Forecast.new(
     }
   }
 
+  // The operator is never sent from a kept lane that has room and would lose nothing.
+  claim if floor.conveyor.first() is some(next) and kept_lanes.get(next) is some(kept) {
+    (result.entry is :enter(lane, body, _) and lane == kept and body == next)
+      or not entry_rules.can_enter(floor, plant, next, kept)
+      or entry_rules.loses_a_slot(floor, plant, now, next, kept)
+  }
+
   // A body only waits if another can leave the lanes, so never during a hold. An App has lanes.
   claim if result.entry is :lanes_full(_) | :wait(_, _, _) {
     result.advice is :release(_, _) | :take_out(_, _) or floor.lanes.size == 0
@@ -122,6 +129,23 @@ pub fn Forecast.new(
     advice: release,
     entry: entry.recommend(floor, plant, proof_only(now), open_gaps, release, kept_lanes),
     notice_entries: notices.entries(floor),
+  }
+}
+
+// Kept lanes only bear on the entry advice, and only the arriving body's own does.
+pub proof fn kept_lanes_change_nothing_else(
+  floor: Floor,
+  plant: Plant,
+  now: Moment,
+  ours: KeptLanes,
+  theirs: KeptLanes,
+) {
+  claim if Forecast.new(floor, plant, now, ours) returns one {
+    if Forecast.new(floor, plant, now, theirs) returns other {
+      one == Forecast { ..other, entry: one.entry }
+        and (one.entry == other.entry
+          or (floor.conveyor.first() is some(next) and ours.get(next) != theirs.get(next)))
+    }
   }
 }
 
