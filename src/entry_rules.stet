@@ -321,7 +321,6 @@ proof fn entering_uses_spare_place(
       - Int(slot > body and has_later(floor, floor.lanes[lane], slot))
 
   entering_shortens_conveyor(floor, after, plant, body, lane, slot)
-  prove every car: Slot { waits_for(after, car, slot) == waits_for(floor, car, slot) }
 
   prove every bodies in after.lanes {
     room(after, plant.depth, bodies, slot) == room(floor, plant.depth, bodies, slot)
