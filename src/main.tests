@@ -454,3 +454,34 @@ test "a lane that the screen never showed isn't kept" with scenarios {
     expect shows(running else start_monitor(), "ENTER LANE 1: 2 (K2)")
   })
 }
+
+// The cars in the watch list's rows, as in "K4 K5".
+fn cars_in_view(monitor: HostProcess) -> Text {
+  rows = screen(monitor).cut_text("Outlook").1 else ""
+  rows.words().filter(word => word.starts_with("K")).join(" ")
+}
+
+test "a monitor that nobody touches keeps new skips and gaps in view" with scenarios {
+  with_plan(() => {
+    var cars = "car,seats,dashboard\n", decisions = ""
+    now = Clock.now()
+    for number in 1..=30 { cars.add("K{number},S,D\n") }
+    for number in 1..=8 { decisions.add("{now} K{number} skip\n") }
+    var scans = "{now} K9 line\n{now} K10 repair\n"
+    write_file("shift/plan.csv", cars)
+    write_file("shift/decisions.log", decisions)
+    write_file("shift/scans.log", scans)
+    (planner, operator) = (start_monitor(), start_monitor())
+    planner.type_text("ay")
+    expect shows(operator, "Gaps: 0, skipped: 9")
+
+    for scan in ["K12 line", "K13 repair", "K17 repair", "K18 lane 1"] {
+      scans.add("{Clock.now()} {scan}\n")
+      write_file("shift/scans.log", scans)
+      scenarios.wait(600ms)
+    }
+
+    expect cars_in_view(operator) == "K11 K13 K14 K15 K16 K17 K1 K2"
+    expect reads(operator, "K11 not painted SKIPPED, not acknowledged")
+  })
+}

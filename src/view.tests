@@ -856,3 +856,52 @@ test "a canceled body is kept out, whatever lane it had" {
   desk.decide("K2 cancel")
   expect desk.entry_line() == "KEEP OUT 2 (K2): canceled" and not desk.text().contains("← enter")
 }
+
+// K2 is acknowledged and chosen, in a plan of thirty cars.
+fn desk_on_k2() -> Desk {
+  var desk = desk_with_lanes(4, 6, car_count: 30)
+  desk.scan("K1 line, K3 line")
+  desk.decide("K2 skip")
+  expect desk.highlighted().contains("K2 ")
+  desk
+}
+
+fn Desk.highlighted(edit self) -> Text { ui.highlighted_text(@frame()) }
+
+test "a chosen car that's pushed out of view gives way to the first row, and the keys wait" {
+  var desk = desk_on_k2()
+  desk.scan("K20 line")
+  expect desk.highlighted().contains("K4 ") and not desk.text().contains("K2 ")
+  expect desk.press("a").contains("The list has changed") and desk.take_ruling() is none
+
+  _ = tasks.sleep(2s)
+  _ = desk.press("a")
+  expect desk.screen.request == :decide(Ruling { slot: 3, decision: :skip })
+}
+
+test "a question stays about its car when that's pushed out of view" {
+  var desk = desk_on_k2()
+  _ = desk.press("c")
+  desk.scan("K20 line")
+  expect desk.text().contains("Cancel 2 (K2)?")
+  expect desk.press("y").contains("4 K4 ")
+  expect desk.screen.request == :decide(Ruling { slot: 1, decision: :cancel })
+}
+
+test "a list that has been scrolled down stays with its car" {
+  var desk = desk_on_k2()
+  desk.scan("K20 line")
+  _ = desk.press(down.repeat(16))
+  desk.scan("K30 line")
+  expect desk.highlighted().contains("K2 ") and not desk.text().contains("K4 ")
+  expect desk.press("c").contains("Cancel 2 (K2)?")
+}
+
+test "a and c do nothing while the screen has no room for the chosen car" {
+  var desk = desk_on_k2()
+  desk.scan("K4 repair")
+  desk.session.resize((80, 8))
+  expect not desk.press(up).contains("K4 ")
+  _ = desk.press(each("a", "c"))
+  expect desk.take_ruling() is none
+}
