@@ -905,3 +905,80 @@ test "a and c do nothing while the screen has no room for the chosen car" {
   _ = desk.press(each("a", "c"))
   expect desk.take_ruling() is none
 }
+
+// The cars in the watch list's rows, in some text from the screen.
+fn cars_in_rows(text: Str) -> List<Slot> {
+  text.lines().filter_map(line => {
+    number = try (try line.words().first()).to_int()
+    if line.contains("{number} K{number} ") { Size.of(number - 1) } else { none }
+  })
+}
+
+// Anything but scrolling that can move the watch list's rows, or change the room for them.
+fn Desk.disturb(edit self, edit rng: random.Rng) {
+  car = "K{1 + rng.below(min(@app.floor.line_at + 6, 40))}"
+  match rng.below(10) {
+    0 | 1 => @scan("{car} line")
+    2 => @scan("{car} {["repair", "paint", "lane 1"][rng.below(3)]}")
+    3 | 4 => @decide("{car} skip")
+    5 => @decide("{car} cancel")
+    6 => @now += 1h * (rng.below(3) - 1)
+    7 => @screen.outcome = [none, some(Outcome.failed("Not saved. ".repeat(9)))][rng.below(2)]
+    else => @session.resize((80, 8 + rng.below(22)))
+  }
+}
+
+// This only goes by what the screen draws, and not by the cursor.
+test "only scrolling takes the list's top out of view, and keys only act on a car seen chosen" (
+  seed: u64,
+) {
+  (home, end, page_down, wheel_on_list) = ("\x1b[H", "\x1b[F", "\x1b[6~", "\x1b[<65;20;20M")
+  scrolling = [up, down, down, down.repeat(3), home, end, page_down, wheel_on_list]
+  var rng = random.new(seed), desk = desk_with_lanes(4, 6, car_count: 40)
+  desk.scan("K6 line, K40 repair")
+  var has_scrolled = false, wait = 0s
+  for _ in 0..40 {
+    was_chosen = cars_in_rows(desk.highlighted()).first()
+    move = rng.below(8)
+    match move {
+      0 | 1 => {
+        keys = scrolling[rng.below(scrolling.size)]
+        _ = desk.press(keys)
+        if keys == up or keys.starts_with(down) { wait = 0s }
+        has_scrolled = true
+      }
+      2 => {
+        _ = desk.press(right)
+        desk.disturb(edit rng)
+        _ = desk.press(left)
+      }
+      3 => {
+        _ = tasks.sleep(1s)
+        wait -= 1s
+      }
+      else => desk.disturb(edit rng)
+    }
+
+    listed = desk.app.forecast.watch_list.map(row => row.slot)
+    in_view = cars_in_rows(desk.text())
+    chosen = cars_in_rows(desk.highlighted()).first()
+    expect has_scrolled or in_view == listed.first_items(in_view.size)
+    expect (chosen is none) == in_view.is_empty()
+
+    // The choice only moves by itself if it has to, and the keys then wait.
+    if move > 1 and was_chosen is some(slot) and chosen is not none and chosen != slot {
+      expect not in_view.has(slot)
+      expect not listed.has(slot) or (not has_scrolled and chosen == listed[0])
+      wait = 2s
+    }
+
+    if not in_view.is_empty() and in_view[0] == listed[0] { has_scrolled = false }
+    if rng.below(3) == 0 {
+      message = copy desk.screen.outcome
+      _ = desk.press(["a", "c"][rng.below(2)])
+      if desk.take_ruling() is some(ruling) { expect ruling.slot == chosen and wait <= 0s }
+      _ = desk.press("n")
+      desk.screen.outcome = message
+    }
+  }
+}
