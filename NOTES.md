@@ -30,6 +30,8 @@
     its way.
 14. A lane that was kept for one body has no bearing on the advice for another.
 15. Keeping a lane changes nothing in the release advice, gaps, countdowns, notices or logs.
+16. Nothing but my own scrolling takes the top of the watch list off my screen, and `a` and `c` never
+    act on a car that I couldn't see was chosen.
 
 ## Other rules
 - Scans of different cars count in the order of their lines. In the countdowns, a time in the future
@@ -74,6 +76,9 @@
   just before saving, so that goes for a car that left too recently for the screen to show it.
 - The 2 s wait starts when the chosen car leaves, even if another list is shown, and starts again if the
   next one leaves too. Another planner's cancel starts it like a scan.
+- A resize or a message can push the chosen car out of view, as new rows can. If that happens while
+  another list is shown, the wait starts when the watch list comes back.
+- A list that was scrolled down keeps its top in view again once it has shown it, for whatever reason.
 - The message about a refused key or a closed question stays until the next message.
 - A decision that can't get its turn at decisions.log within 2 s isn't saved, and the screen says so.
 - If the disk fails once a decision is in the log, it's in force, and the planner who made it is warned
@@ -98,6 +103,7 @@
 - Until Tab is pressed, the lanes that are kept in view can't be scrolled away, even by the mouse or while
   no list is shown. They come back at the next Tab, or when a list appears and takes the arrows.
 - To keep a row of the watch list on a short screen, the lanes shrink to one, and then lose their border
-  and title. On 80 by 12 that leaves three rows for warnings and messages. A fourth takes the list's row.
+  and title. On 80 by 12 that leaves three rows for warnings and messages. A fourth takes the list's row,
+  and `a` and `c` then only say that the list is out of view.
 - There can be 1 to 1,000 lanes, of 1 to 1,000 bodies each. Speed with thousands of bodies in one lane
   doesn't matter.

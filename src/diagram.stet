@@ -20,6 +20,10 @@ pub fn LaneLayout.new(columns: Size, rows: Int, max_lanes: Size) -> LaneLayout {
   LaneLayout { columns, lane_rows: max(min(room, max_lanes), 1), has_border: room >= 1 }
 }
 
+pub fn LaneLayout.height(self, lane_count: Size) -> Int {
+  min(lane_count, @lane_rows) + 1 + if @has_border { border_rows } else { 0 }
+}
+
 pub fn lanes(app: App, layout: LaneLayout, is_browsing: Bool) {
   if not layout.has_border { return lane_list(app, layout, is_browsing) }
 

@@ -17,9 +17,29 @@ fn empty_list(message: Str) {
 }
 
 // The cursor stays on its car as rows come and go. `row` is where it goes if that car has gone.
-pub data Cursor { slot: Slot? = none, row: Size = 0 }
+pub data Cursor {
+  slot: Slot? = none,
+  row: Size = 0,
+  // Whether the planner has scrolled the first row out of view.
+  is_scrolled: Bool = false,
+}
 
-pub fn watch_list(app: App, edit cursor: Cursor) {
+fn Cursor.row_in(self, rows: [Watched]) -> Size {
+  rows.find_where(row => row.slot == @slot) else min(@row, max(rows.size - 1, 0))
+}
+
+// The list scrolls to wherever the cursor is. So unless the planner has scrolled, a cursor that's
+// beyond the `room` rows that fit has to go to the first. Returns whether it did.
+pub fn keep_top_in_view(app: App, edit cursor: Cursor, room: Size) -> Bool {
+  (first, end) = ui.visible_items("watch")
+  if first == 0 and cursor.row < end { cursor.is_scrolled = false }
+  if cursor.is_scrolled or cursor.row_in(app.forecast.watch_list) < max(room, 1) { return false }
+
+  cursor = Cursor {}
+  true
+}
+
+pub fn watch_list(app: App, edit cursor: Cursor, room: Size) {
   rows = app.forecast.watch_list
   if rows.is_empty() {
     cursor = Cursor {}
@@ -28,7 +48,7 @@ pub fn watch_list(app: App, edit cursor: Cursor) {
 
   due_column = ui.TableColumn { title: "Due in", width: :fixed(7), align: :right }
   columns = [slot_column, car_column, body_column, due_column, ui.TableColumn { title: "Outlook" }]
-  current = rows.find_where(row => row.slot == cursor.slot) else min(cursor.row, rows.size - 1)
+  current = cursor.row_in(rows)
   ui.autofocus("watch")
   selected = ui.table_list("watch", columns, rows.size, current, (at, column) => {
     row = rows[at]
@@ -41,7 +61,8 @@ pub fn watch_list(app: App, edit cursor: Cursor) {
     }
   })
 
-  cursor = Cursor { slot: rows[selected].slot, row: selected }
+  if selected != current and selected >= room { cursor.is_scrolled = true }
+  (cursor.slot, cursor.row) = (rows[selected].slot, selected)
 }
 
 fn outlook(app: App, row: Watched) {

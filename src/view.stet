@@ -13,14 +13,15 @@ const alarm = Style { color: :red, bold: true }
 
 const message_time = 5s
 
-// For this long after the chosen car has left the list, a key may still be meant for it.
+// For this long after the chosen car has left the list or the view, a key may still be meant for
+// it.
 const time_to_notice = 2s
 
 // A shorter screen leaves out the painted order, so that the lists still have room.
 const rows_for_everything = 20
 
-// The tabs, a list's heading and one of its rows.
-const least_list_rows = 3
+// The tabs and a list's heading.
+const rows_above_list = 2
 
 // What the planner has asked for, which main carries out.
 pub type Request = decide(Ruling) | save_notices
@@ -57,6 +58,8 @@ pub data Screen {
   read_failure: Text? = none,
 }
 
+fn Screen.start_wait(edit self) { @wait_ends = Clock.monotonic() + time_to_notice }
+
 // This runs again after every key or timer, so change the state only inside a handler.
 pub fn show(app: App, edit screen: Screen) {
   let_go_of_unlisted(app, edit screen)
@@ -85,16 +88,17 @@ pub fn show(app: App, edit screen: Screen) {
   if screen.confirming is some(ruling) { confirm(app, edit screen, ruling) }
 }
 
-// These share the rows that the advice and the messages leave, and the lanes give way to the lists.
+// These share the rows that the advice and the messages leave. The lanes give way, so that a list
+// can show one of its own.
 fn diagrams_and_lists(app: App, edit screen: Screen, screen_rows: Size) {
   ui.with_size((columns, rows) => {
     shows_painted = screen_rows >= rows_for_everything
-    room = rows - least_list_rows - if shows_painted { diagram.painted_order_rows } else { 0 }
-    layout = diagram.LaneLayout.new(columns, room, max_lanes: screen_rows / 4)
+    room = rows - rows_above_list - if shows_painted { diagram.painted_order_rows } else { 0 }
+    layout = diagram.LaneLayout.new(columns, room - 1, max_lanes: screen_rows / 4)
     follow_tab_key(edit screen, lanes_scroll: app.floor.lanes.size > layout.lane_rows)
     diagram.lanes(app, layout, screen.has_tabbed_to_lanes)
     if shows_painted { diagram.painted_order(app, columns) }
-    tabbed_lists(app, edit screen)
+    tabbed_lists(app, edit screen, room: max(room - layout.height(app.floor.lanes.size), 0))
   })
 }
 
@@ -102,7 +106,7 @@ fn diagrams_and_lists(app: App, edit screen: Screen, screen_rows: Size) {
 fn let_go_of_unlisted(app: App, edit screen: Screen) {
   if screen.cursor.slot is some(slot) and not app.is_listed(slot) {
     screen.cursor.slot = none
-    screen.wait_ends = Clock.monotonic() + time_to_notice
+    screen.start_wait()
   }
 
   if screen.confirming is some(ruling) and not app.is_listed(ruling.slot) {
@@ -213,33 +217,41 @@ fn entry_banner(app: App) {
   }
 }
 
-fn tabbed_lists(app: App, edit screen: Screen) {
+fn tabbed_lists(app: App, edit screen: Screen, room: Size) {
   skipped = app.forecast.watch_list.count(row => row.gap is none)
   watched = "Gaps: {app.forecast.watch_list.size - skipped}, skipped: {skipped}"
   misplaced = "Misplaced: {app.misplaced.size} of {app.floor.painted.size}"
   ignored = "Ignored lines: {app.bad_entries.size}"
   ui.tabs("tabs", [watched, misplaced, ignored], edit screen.tab, takes_focus: false)
   match screen.tab {
-    0 => {
-      lists.watch_list(app, edit screen.cursor)
-      decision_keys(app, edit screen)
-    }
+    0 => watch_list(app, edit screen, room)
     1 => lists.misplaced(app, edit screen.misplaced_row)
     else => lists.bad_entries(app)
+  }
+}
+
+// `room` is how many of its rows fit.
+fn watch_list(app: App, edit screen: Screen, room: Size) {
+  if lists.keep_top_in_view(app, edit screen.cursor, room) { screen.start_wait() }
+  lists.watch_list(app, edit screen.cursor, room)
+  if Clock.monotonic() < screen.wait_ends {
+    refuse_decision_keys(edit screen, "The list has changed")
+  } else if room == 0 {
+    refuse_decision_keys(edit screen, "The list is out of view")
+  } else {
+    decision_keys(app, edit screen)
+  }
+}
+
+fn refuse_decision_keys(edit screen: Screen, reason: Str) {
+  if ui.is_pressed(:char('a')) or ui.is_pressed(:char('c')) {
+    screen.outcome = :failed("{reason}, so that key did nothing.")
   }
 }
 
 // Acknowledging a skip only records what has happened. The others can't be undone, so they ask
 // first.
 fn decision_keys(app: App, edit screen: Screen) {
-  if Clock.monotonic() < screen.wait_ends {
-    if ui.is_pressed(:char('a')) or ui.is_pressed(:char('c')) {
-      screen.outcome = :failed("The list has changed, so that key did nothing.")
-    }
-
-    return
-  }
-
   slot = screen.cursor.slot else return
   skip = Ruling { slot, decision: :skip }
   if not app.floor.is_skipped(slot) {

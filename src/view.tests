@@ -897,6 +897,18 @@ test "a list that has been scrolled down stays with its car" {
   expect desk.press("c").contains("Cancel 2 (K2)?")
 }
 
+test "a resize keeps the first row in view, and the chosen car too if it still fits" {
+  (row, screen_rows) = (each(0..8), each(9..26))
+  var desk = desk_with_lanes(4, 6, car_count: 30)
+  desk.scan("K20 line")
+  _ = desk.press(down.repeat(row))
+  desk.session.resize((80, screen_rows))
+  in_view = cars_in_rows(desk.text())
+  fits = row < in_view.size
+  expect in_view[0] == 0 and cars_in_rows(desk.highlighted()) == [if fits { row } else { 0 }]
+  expect desk.press("c").contains("Cancel") == fits
+}
+
 test "a and c do nothing while the screen has no room for the chosen car" {
   var desk = desk_on_k2()
   desk.scan("K4 repair")
