@@ -994,3 +994,35 @@ test "only scrolling takes the list's top out of view, and keys only act on a ca
     }
   }
 }
+
+// Takes scans with their ages in seconds.
+fn Desk.scan_dated(edit self, scans: [(Str, Int)]) {
+  for (scan, age) in scans { @scans.add("{time.format(@now - 1s * age)} {scan}\n") }
+  @app.read_scans(@scans)
+}
+
+fn Desk.restart(edit self) {
+  self = Desk { app: App.new(@app.plan, @app.plant), scans: @scans, now: @now }
+  @app.read_scans(@scans)
+}
+
+test "adding a missed line scan after a skipped car's doesn't bring the next slot forward" {
+  var desk = desk_with_lanes(4, 6, car_count: 9)
+  desk.scan_dated([("K3 lane 2", 300), ("K4 paint", 150), ("K1 line", 130), ("K5 lane 1", 20)])
+  desk.scan_dated([("K2 line", 10)])
+  expect desk.text().contains("Next slot 0:50")
+  desk.scan_dated([("K3 line", 70)])
+  if each(false, true) { desk.restart() }
+  expect desk.shows_all(["Next slot 0:50", "4 K4 arriving 0:50 can be repaired"])
+  expect desk.release_line() == "HOLD for 4 (K4), arriving"
+}
+
+test "a line scan from the future only stops the countdowns until the next slot's build" {
+  var desk = desk_with_lanes(4, 6, car_count: 9)
+  desk.scan_dated([("K1 line", -3600)])
+  desk.now += 30s
+  expect desk.text().contains("Next slot 1:00")
+  desk.scan_dated([("K2 line", 10)])
+  if each(false, true) { desk.restart() }
+  expect desk.text().contains("Next slot 0:50")
+}
