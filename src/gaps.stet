@@ -266,6 +266,13 @@ pub fn countdown(floor: Floor, plant: Plant, builds: Size, now: Moment) -> Durat
   // However wrong a scanner's clock is, the next car is due within a takt, and no other is.
   claim if builds == 0 { result <= plant.takt } else { result >= plant.takt }
 
+  // The line has a whole takt after each build that has happened, whenever that was reported.
+  claim every car in floor.cars {
+    if car.place is :built and car.scanned is some(built) and built <= now {
+      result.micros() >= plant.takt.micros() - (now - built).micros()
+    }
+  }
+
   next = if floor.last_build is some(time) { plant.takt - age(time, now) } else { 0s }
   if builds == 0 { next } else { max(next, 0s) + plant.takt * builds }
 }

@@ -1026,3 +1026,38 @@ test "a line scan from the future only stops the countdowns until the next slot'
   if each(false, true) { desk.restart() }
   expect desk.text().contains("Next slot 0:50")
 }
+
+// Takes each built car and its time, in the order of their lines.
+fn slow_next_slot(builds: [(Int, Moment)], now: Moment) -> Duration {
+  var latest = Moment.epoch(), furthest = 0
+  for at, (car, built) in builds {
+    furthest = max(furthest, car)
+    if built <= now {
+      latest = max(latest, built)
+    } else if not builds[at..].any(((later, _)) => later > furthest) {
+      return 60s
+    }
+  }
+
+  latest + 60s - now
+}
+
+test "the next car is due a takt after the latest build, whatever the order of the lines" (
+  seed: u64,
+) {
+  var rng = random.new(seed), desk = Desk {}, builds = List<(Int, Moment)>()
+  var cars = List.filled_by(11, at => at + 1)
+  rng.shuffle(edit cars)
+  for car in cars.sorted_by(car => car / 3) {
+    age = 10 * (rng.below(20) - 4)
+    desk.scan_dated([("K{car} line", age)])
+    builds.push((car, desk.now - 1s * age))
+
+    // The monitor's own clock may be set back too.
+    for _ in 0..3 {
+      due = words.countdown(slow_next_slot(builds, desk.now))
+      expect desk.text().contains("Next slot {due} ")
+      desk.now += 10s * (rng.below(6) - 2)
+    }
+  }
+}
