@@ -7,6 +7,9 @@
 - During a HOLD, should a kept lane that loses some other slot give way to one that loses none? Rule 10
   allows it to stay, so for now it does, and the advice says which slot it loses. Giving way would save
   that slot, if the operator reset the transfer.
+- Should a missed `line` scan end the stop that a scan from the future has caused? It looks just like the
+  next slot's build, so for now it does. Until that future time has come, the next car can then be due
+  sooner than it was, even if the scanner's clock is only seconds fast.
 
 ## Rules that must always hold
 1. I'm only told to release a car that's at the front of its lane.
@@ -41,8 +44,7 @@
 - A scan is believed even if earlier ones were missed, so a lane can be overfull. A body that never
   had a `paint` scan isn't in the painted order, and nor is one that's in repair or taken out.
 - If a `line` scan is missed, the body stays in its lane, and its slot shows as skipped, until someone
-  adds that scan to the log. Until then, the countdowns allow it a takt. If its time is before the last
-  build's, the next car stays due when it was.
+  adds that scan to the log. Until then, the countdowns allow it a takt.
 - A scan of a built car is ignored, as is a line that can't be understood. Both are listed. A scan
   isn't read until its line ends with a line break.
 - To undo a wrong `line` scan or a decision, remove its line from the log and restart. If a log is
@@ -59,7 +61,7 @@
   that couldn't arrive in time may recover.
 - Each gap is judged by itself, supposing the best choice of lanes and a repair that ends right now.
   So "can be repaired" isn't a promise. A lost gap recovers if the facts change before it's skipped.
-- The next car is due one takt after the last `line` scan. A gap's countdown adds a takt for each
+- The next car is due one takt after the latest time of any build. A gap's countdown adds a takt for each
   earlier slot that isn't skipped or canceled. It adds one for an earlier skipped car too, if that can
   be built first: it's in a lane with only earlier or canceled cars in front of it, or it's on the
   conveyor and will arrive before the line runs out of earlier cars. A body in a lane counts as arrived.
@@ -69,7 +71,9 @@
 - Before the first `line` scan all countdowns stand still, and no gap is lost for lack of time.
 - A hold has no limit but its gap's countdown. So it has none before the line starts, or while that body
   or an earlier one is on the conveyor.
-- A `line` scan that's dated in the future stops the countdowns until that time or the next slot's build.
+- A `line` scan that's dated in the future stops the countdowns until that time or the next slot's build,
+  which is any build below it in the log that moves the line on. Once its time has come, it counts like any
+  other, so the next car is then due in a takt.
 - A canceled body at the front of a lane is recommended first, to be taken out (`out`). If it's
   scanned at the line anyway, it counts as built.
 - Only a car on the watch list can be skipped or canceled from the screen. The logs are read again

@@ -28,7 +28,8 @@ pub type Floor {
   pub readonly painted: List<Slot> = [],
   // The line has passed every slot before this one.
   pub readonly line_at: Slot = 0,
-  pub readonly last_build: Moment? = none,
+  // The latest time on the build that last moved the line, or on one that was reported after it.
+  recent_build: Moment? = none,
 }
   claim @line_at <= @cars.size
 
@@ -39,6 +40,11 @@ pub type Floor {
 
   // And the line has passed no slot unless a later car is built.
   claim @line_at == 0 or @cars[@line_at - 1].place is :built
+
+  claim (@recent_build is none) == (@line_at == 0)
+  claim if @recent_build is some(time) {
+    any car in @cars { car.place is :built and car.scanned == time }
+  }
 
   // A body has a place once it's scanned, and its time on the conveyor runs from that scan.
   claim every car in @cars { (car.place is :unpainted) == (car.scanned is none) }
@@ -91,7 +97,7 @@ pub spec fn keeps_skipped(before: Floor, after: Floor) -> Bool {
 
 pub fn Floor.new(car_count: Size, lane_count: Size) -> Floor {
   claim result.cars.size == car_count and every car in result.cars { car == Status {} }
-  claim result.lanes.size == lane_count and result.line_at == 0 and result.last_build is none
+  claim result.lanes.size == lane_count and result.line_at == 0
 
   Floor { cars: List.filled(car_count, Status {}), lanes: List.filled(lane_count, List<Slot>()) }
 }
@@ -130,6 +136,29 @@ pub fn Floor.is_open(self, slot: Slot) -> Bool {
     == (slot >= @line_at and not @cars[slot].is_acknowledged and not @cars[slot].is_canceled)
 
   @is_owed(slot) and not @is_skipped(slot)
+}
+
+// The time that the next takt runs from. A missed scan may be added after newer ones, so that's the
+// latest of any build. One that's dated in the future only counts until the line has moved on.
+pub fn Floor.last_build(self, now: Moment) -> Moment? {
+  claim (result is none) == (@line_at == 0)
+  claim if result is some(last) {
+    (any car in @cars { car.place is :built and car.scanned == last })
+      and (last <= now or last == @recent_build)
+  }
+
+  claim every car in @cars {
+    if car.place is :built and car.scanned is some(built) and built <= now {
+      result is some(last) and last >= built
+    }
+  }
+
+  var last = try @recent_build
+  for car in @cars {
+    if car.place is :built and car.scanned is some(built) and last < built <= now { last = built }
+  }
+
+  last
 }
 
 pub fn Floor.skipped(self) -> List<Slot> {
@@ -246,15 +275,15 @@ pub fn Floor.scan(edit self, slot: Slot, checkpoint: Checkpoint, time: Moment) {
   // Only a build moves the line, and never backward.
   claim if succeeds and checkpoint is :line {
     @line_at == max(old @line_at, slot + 1)
-      and @last_build
-        == if slot < old @line_at { max((old @last_build) else time, time) } else { time }
+      and @recent_build
+        == if slot < old @line_at { max((old @recent_build) else time, time) } else { time }
   } else {
-    @line_at == old @line_at and @last_build == old @last_build
+    @line_at == old @line_at and @recent_build == old @recent_build
   }
 
   // News of a slot that the line has passed never brings the next takt forward.
-  claim if slot < old @line_at and old @last_build is some(before) {
-    @last_build is some(after) and after >= before
+  claim if slot < old @line_at and old @recent_build is some(before) {
+    @recent_build is some(after) and after >= before
   }
 
   if @cars[slot].place is :built { fail Refusal.already_built }
@@ -290,9 +319,8 @@ pub fn Floor.scan(edit self, slot: Slot, checkpoint: Checkpoint, time: Moment) {
     :line => {
       @cars[slot].place = :built
 
-      // A missed scan may be added after newer ones.
-      is_belated = slot < @line_at and @last_build is some(last) and time < last
-      if not is_belated { @last_build = time }
+      is_belated = slot < @line_at and @recent_build is some(last) and time < last
+      if not is_belated { @recent_build = time }
       @line_at = max(@line_at, slot + 1)
     }
   }
@@ -318,7 +346,7 @@ pub fn Floor.decide(edit self, slot: Slot, decision: Decision) {
 
   // A decision moves no body, and doesn't move the line.
   claim @lanes == old @lanes and @conveyor == old @conveyor and @painted == old @painted
-  claim @line_at == old @line_at and @last_build == old @last_build
+  claim @line_at == old @line_at and @recent_build == old @recent_build
 
   match decision {
     :skip => @cars[slot].is_acknowledged = true

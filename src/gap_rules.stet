@@ -89,7 +89,7 @@ pub spec fn arrives_in(floor: Floor, plant: Plant, now: Moment, slot: Slot) -> I
 // The time until the takt that follows this many builds.
 pub spec fn takt_in(floor: Floor, plant: Plant, now: Moment, builds: Int) -> Int {
   takt = plant.takt.micros()
-  next = if floor.last_build is some(last) { takt - since(last, now) } else { 0 }
+  next = if floor.last_build(now) is some(last) { takt - since(last, now) } else { 0 }
   stands_still = next < 0 and builds > 0
   min(takt * builds + if stands_still { 0 } else { next }, longest_time)
 }
@@ -150,8 +150,7 @@ pub spec fn due_in(floor: Floor, plant: Plant, now: Moment, slot: Slot) -> Int {
 }
 
 pub spec fn is_too_late(floor: Floor, plant: Plant, now: Moment, slot: Slot) -> Bool {
-  floor.last_build is not none
-    and arrives_in(floor, plant, now, slot) > due_in(floor, plant, now, slot)
+  floor.line_at > 0 and arrives_in(floor, plant, now, slot) > due_in(floor, plant, now, slot)
 }
 
 pub spec fn is_lost(floor: Floor, plant: Plant, now: Moment, slot: Slot) -> Bool {

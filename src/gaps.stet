@@ -72,6 +72,7 @@ pub fn find(floor: Floor, plant: Plant, now: Moment) -> List<Gap> {
   latest_in_lanes = floor.lanes.flat_map(bodies => bodies.filter(body => floor.is_owed(body))).max()
   returning = Returning.new(floor)
   earliest = earliest_on_offer(floor)
+  next = next_due(floor, plant, now)
 
   var gaps = List<Gap>(), open_ahead: Size = 0
   for slot in floor.line_at..floor.cars.size {
@@ -88,9 +89,9 @@ pub fn find(floor: Floor, plant: Plant, now: Moment) -> List<Gap> {
 
     is_overtaken = arriving_first[slot] > 0 or (latest_in_lanes is some(latest) and latest > slot)
     if is_missing(floor, slot, is_overtaken) {
-      builds = builds_before(floor, plant, now, slot, open_ahead, returning)
+      builds = builds_before(floor, plant, now, next, slot, open_ahead, returning)
       stops_line = earliest is some(car) and slot < car
-      time_left = gap_countdown(floor, plant, builds, now, stops_line)
+      time_left = gap_countdown(plant, next, builds, stops_line)
       margin = lane_margin(floor, plant, slot, arriving_first[slot])
       loss = predict_loss(floor, plant, now, slot, margin, time_left)
       gaps.push(Gap { slot, time_left, margin, loss })
@@ -138,7 +139,7 @@ fn predict_loss(
     if left.spare_places < 0 { return :no_room }
   }
 
-  has_started = floor.last_build is not none
+  has_started = floor.line_at > 0
   if has_started and time_to_arrive(place, plant, now) > time_left { :too_late } else { none }
 }
 
@@ -202,11 +203,13 @@ fn builds_before(
   floor: Floor,
   plant: Plant,
   now: Moment,
+  next: Duration,
   slot: Slot,
   open_ahead: Size,
   returning: Returning,
 ) -> Size {
   proved require slot < floor.cars.size and floor.is_open(slot) and returning.describes(floor)
+  proved require next.micros() == rules.takt_in(floor, plant, now, 0)
   spec ready = open_ahead + floor.lanes.sum(bodies => rules.skipped_in_reach(floor, bodies, slot))
   claim result == rules.with_returning(floor, plant, now, slot, ready, returning.conveyor)
 
@@ -219,7 +222,7 @@ fn builds_before(
   }
 
   // All but the nearest gaps leave time for any body to arrive.
-  if countdown(floor, plant, builds, now) >= plant.travel {
+  if countdown(plant, next, builds) >= plant.travel {
     proof all_return_in_time(floor, plant, now, slot, builds, returning.conveyor)
     earlier = returning.conveyor_as_planned.partition_point(body => body <= slot)
     proof count_above(returning.conveyor_as_planned, slot, earlier)
@@ -234,7 +237,7 @@ fn builds_before(
 
     if body > slot { continue }
     wait = time_to_arrive(floor.cars[body].place, plant, now)
-    if wait <= countdown(floor, plant, builds, now) { builds += 1 }
+    if wait <= countdown(plant, next, builds) { builds += 1 }
   }
 
   builds
@@ -258,13 +261,12 @@ fn skipped_at_front(floor: Floor, bodies: [Slot], slot: Slot) -> Size {
   count
 }
 
-// The time until the line needs a body, if it has this many cars to build first. Only the next
-// one can be overdue. The others wait for it, so a break doesn't use up their time.
-pub fn countdown(floor: Floor, plant: Plant, builds: Size, now: Moment) -> Duration {
-  claim result.micros() == rules.takt_in(floor, plant, now, builds)
+// The time until the line needs its next car.
+pub fn next_due(floor: Floor, plant: Plant, now: Moment) -> Duration {
+  claim result.micros() == rules.takt_in(floor, plant, now, 0)
 
-  // However wrong a scanner's clock is, the next car is due within a takt, and no other is.
-  claim if builds == 0 { result <= plant.takt } else { result >= plant.takt }
+  // However wrong a scanner's clock is, the next car is due within a takt.
+  claim result <= plant.takt
 
   // The line has a whole takt after each build that has happened, whenever that was reported.
   claim every car in floor.cars {
@@ -273,21 +275,22 @@ pub fn countdown(floor: Floor, plant: Plant, builds: Size, now: Moment) -> Durat
     }
   }
 
-  next = if floor.last_build is some(time) { plant.takt - age(time, now) } else { 0s }
+  if floor.last_build(now) is some(time) { plant.takt - age(time, now) } else { 0s }
+}
+
+// The time until the line needs a body, if it has this many cars to build first. Only the `next`
+// one can be overdue. The others wait for it, so a break doesn't use up their time.
+fn countdown(plant: Plant, next: Duration, builds: Size) -> Duration {
+  claim builds == 0 or result >= plant.takt
+
   if builds == 0 { next } else { max(next, 0s) + plant.takt * builds }
 }
 
 // A gap that the line has stopped for can't wait for the line in turn, so its time runs on.
-fn gap_countdown(
-  floor: Floor,
-  plant: Plant,
-  builds: Size,
-  now: Moment,
-  stops_line: Bool,
-) -> Duration {
-  time_left = countdown(floor, plant, builds, now)
+fn gap_countdown(plant: Plant, next: Duration, builds: Size, stops_line: Bool) -> Duration {
+  time_left = countdown(plant, next, builds)
   if builds == 0 or not stops_line { return time_left }
-  time_left + min(countdown(floor, plant, 0, now), 0s)
+  time_left + min(next, 0s)
 }
 
 // The earliest car that's first in a lane or on the conveyor, or none if no lane has a car to

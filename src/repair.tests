@@ -52,7 +52,9 @@ fn random_shifts(seed: u64) -> List<Shift> {
   shifts
 }
 
-fn Shift.first_takt(self) -> Moment { (@floor.last_build else panic("it has started")) + takt }
+fn Shift.first_takt(self) -> Moment {
+  (@floor.last_build(start) else panic("it has started")) + takt
+}
 
 // A car that's overdue is built at once.
 fn takt_after(due: Moment) -> Moment { max(due, start) + takt }

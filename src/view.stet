@@ -148,8 +148,8 @@ fn next_slot(app: App) -> Text {
     return "Plan complete"
   }
 
-  if app.floor.last_build is none { return "Line not started" }
-  "Next slot {words.countdown(gaps.countdown(app.floor, app.plant, 0, app.now))}"
+  if app.floor.line_at == 0 { return "Line not started" }
+  "Next slot {words.countdown(gaps.next_due(app.floor, app.plant, app.now))}"
 }
 
 fn scan_age(app: App) -> Text {
