@@ -1061,3 +1061,64 @@ test "the next car is due a takt after the latest build, whatever the order of t
     }
   }
 }
+
+// Returns the screen after scans.log has been saved with these lines.
+fn Desk.save_log(edit self, lines: [Text]) -> Text {
+  @scans = lines.map(line => "{line}\n").join("")
+  @app.read_scans(@scans)
+  @text()
+}
+
+fn dated(scan: Str, age: Duration = 0s) -> Text { "{time.format(start - age)} {scan}" }
+
+fn Desk.expect_k1_before_k2(edit self) {
+  expect @release_line() == "RELEASE LANE 1: 1 (K1)"
+  expect @shows_all(["Lane 1 │ 1 2 ·", "Gaps: 0", "A log was rewritten"])
+}
+
+test "a scan that's sent again after the log was emptied doesn't reverse a lane" {
+  (k1, k2) = (dated("K1 lane 1", each(30s, 20s)), dated("K2 lane 1", 20s))
+  var desk = desk_with_lanes(4, 6, car_count: 9)
+  _ = desk.save_log([k1, k2])
+  _ = desk.save_log([])
+  _ = desk.save_log([dated("K3 lane 2")])
+  _ = desk.save_log([dated("K3 lane 2"), k1])
+  desk.expect_k1_before_k2()
+}
+
+test "sorting the log and dropping a repeat doesn't reverse a lane" {
+  painted: List<Text> = [dated("K1 paint", 60s), dated("K2 paint", 50s)]
+  (k1, k2, k3) = (dated("K1 lane 1", 40s), dated("K2 lane 1", 30s), dated("K3 paint", 45s))
+  var desk = desk_with_lanes(4, 6, car_count: 9)
+  _ = desk.save_log(painted + [k1, k2, k2, k3])
+  _ = desk.save_log(painted + [k3, k1, k2])
+  desk.expect_k1_before_k2()
+}
+
+test "moving a line while another is missing doesn't reverse a lane" {
+  (k1, k2, k3) = (dated("K1 lane 1"), dated("K2 lane 1"), dated("K3 lane 2"))
+  var desk = desk_with_lanes(4, 6, car_count: 9)
+  _ = desk.save_log([k1, k2, k3])
+  _ = desk.save_log([k1, k3])
+  _ = desk.save_log([k3, k1])
+  desk.expect_k1_before_k2()
+}
+
+test "two scans with one time that are sent again while a line is missing don't reverse a lane" {
+  batch: List<Text> = [dated("K1 paint"), dated("K1 lane 1")]
+  lines = batch + [dated("K2 lane 1")]
+  var desk = desk_with_lanes(4, 6, car_count: 9)
+  _ = desk.save_log([dated("K3 lane 2")] + lines)
+  _ = desk.save_log(lines)
+  _ = desk.save_log(lines + batch)
+  desk.expect_k1_before_k2()
+}
+
+test "a line that's moved counts where it stands once none is missing" {
+  (k1, k2, k3) = (dated("K1 lane 1"), dated("K2 lane 1"), dated("K3 lane 2"))
+  var desk = desk_with_lanes(4, 6, car_count: 9)
+  _ = desk.save_log([k2, k1, k3])
+  if each(false, true) { _ = desk.save_log([k1, k2]) }
+  text = desk.save_log([k1, k2, k3])
+  expect text.contains("Lane 1 │ 1 2 ·") and not text.contains("rewritten")
+}
