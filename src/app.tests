@@ -203,3 +203,66 @@ test "the kept lanes are those that were shown since each body's last scan" (see
     expect app.kept_lanes == named
   }
 }
+
+fn random_scan_line(edit rng: random.Rng) -> Text {
+  DrawnScan.new(u8(rng.below(256)), u8(rng.below(256)), u8(rng.below(256))).log_line()
+}
+
+// No version of the log has this line but the first.
+const missing_line = "2027-01-07T06:00:00Z K8 repair\n"
+
+test "while a line is missing, moving, dropping or resending the others changes nothing" (
+  seed: u64,
+) {
+  var rng = random.new(seed), app = new_app(), lines = List<Text>()
+  for _ in 0..8 { lines.push(random_scan_line(edit rng)) }
+  var first = copy lines
+  first.insert(rng.below(lines.size + 1), missing_line)
+  app.read_scans(first.join(""))
+  before = copy app
+
+  var log = copy lines
+  for _ in 0..20 {
+    match rng.below(6) {
+      0 => log.truncate(rng.below(log.size + 1) / 2)
+      1 => rng.shuffle(edit log)
+      2 => log.insert(rng.below(log.size + 1), lines[rng.below(lines.size)])
+      else => log.push(lines[rng.below(lines.size)])
+    }
+
+    if rng.below(3) == 0 { continue }
+    app.read_scans(log.join(""))
+    expect app.floor == before.floor and app.forecast == before.forecast
+    expect app.has_log_lost_lines()
+  }
+
+  // Once every line is back, it's as after a restart.
+  log += first
+  rng.shuffle(edit log)
+  var restarted = new_app()
+  restarted.read_scans(log.join(""))
+  app.read_scans(log.join(""))
+  expect app == restarted
+}
+
+test "after a rotation, new scans count in turn, whatever is sent again among them" (seed: u64) {
+  var rng = random.new(seed), app = new_app(), sent = Set<Text>(), log = ""
+  for _ in 0..6 { sent.add(random_scan_line(edit rng)) }
+  app.read_scans(missing_line + sent.keys().join(""))
+  var unrotated = copy app
+  app.read_scans("")
+  for _ in 0..12 {
+    line = if rng.below(2) == 0 {
+      sent.keys()[rng.below(sent.size)]
+    } else {
+      random_scan_line(edit rng)
+    }
+
+    sent.add(line)
+    log.add(line)
+    if rng.below(2) == 0 { continue }
+    app.read_scans(log)
+    unrotated.read_scans(missing_line + sent.keys().join(""))
+    expect app.floor == unrotated.floor
+  }
+}

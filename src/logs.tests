@@ -46,7 +46,17 @@ test "a correction comes after the line that it replaces, and a line that's move
   expect follower.has_lost_lines() == has_lost_lines
 }
 
-test "any rewrite keeps the file's order, and neither drops nor repeats a line" (
+// Whether `whole` has all of `part`, in the same order.
+fn has_in_order(whole: [Text], part: [Text]) -> Bool {
+  var matched = 0
+  for text in whole {
+    if matched < part.size and part[matched] == text { matched += 1 }
+  }
+
+  matched == part.size
+}
+
+test "a rewrite neither drops nor repeats a line, and only moves one if none is missing" (
   versions: List<List<u8>>,
 ) {
   var follower = Follower.new(), known = List<Text>()
@@ -61,13 +71,49 @@ test "any rewrite keeps the file's order, and neither drops nor repeats a line" 
         == max(before.count(line => line == text), lines.count(line => line == text))
     }
 
-    var matched = 0
-    for text in known {
-      if matched < lines.size and lines[matched] == text { matched += 1 }
-    }
-
-    expect matched == lines.size and follower.has_lost_lines() == (known.size > lines.size)
+    expect follower.has_lost_lines() == (known.size > lines.size)
+    expect has_in_order(known, if follower.has_lost_lines() { before } else { lines })
   }
+}
+
+test "while lines are missing and none has moved, new ones count where they stand" (
+  choices: List<(Bool, Bool)>,
+) {
+  var earlier = List<Text>(), current = List<Text>()
+  for at, (was_there, is_there) in choices {
+    if was_there { earlier.push("{at}") }
+    if is_there { current.push("{at}") }
+  }
+
+  counted = order_after([earlier.join(" "), current.join(" ")]).words().map(word => copy word)
+  expect has_in_order(counted, earlier) and has_in_order(counted, current)
+}
+
+// Takes versions of a file such as "a b c", with a line for each word.
+fn order_after(versions: [Text]) -> Text {
+  var follower = Follower.new(), known = List<Text>()
+  for version in versions {
+    news = follower.read(version.words().map(word => "{word}\n").join(""))
+    if news.starts_over { known.clear() }
+    for line in news.lines { known.push(line.text) }
+  }
+
+  known.join(" ")
+}
+
+test "a new line counts in its place, though others have moved or been sent again" {
+  // It's put in above another line.
+  expect order_after(["a b c x", "c a b", "c a N b"]) == "a N b c x"
+  expect order_after(["a b c x", "b c N a"]) == "a b c N x"
+  expect order_after(["a b", "", "c", "c a d", "c a N d"]) == "a b c N d"
+
+  // It corrects one.
+  expect order_after(["a b", "", "c", "c a", "C a"]) == "a b c C"
+  expect order_after(["a b c", "", "a B c"]) == "a b B c"
+
+  // It's added at the end.
+  expect order_after(["a b", "", "N {each("a", "b")}"]) == "a b N"
+  expect order_after(["a b x", "", "c", "c a N b"]) == "a b x c N"
 }
 
 test "it doesn't matter how a file is split into writes" (writes: List<(List<u8>, Bool)>) {
