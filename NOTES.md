@@ -10,6 +10,12 @@
 - Should a missed `line` scan end the stop that a scan from the future has caused? It looks just like the
   next slot's build, so for now it does. Until that future time has come, the next car can then be due
   sooner than it was, even if the scanner's clock is only seconds fast.
+- While a line is missing, is an exact copy of an old line ever a new scan? The ticket leaves new lines as
+  they were, but a copy could reorder a lane if its car has two scans with one time. For now rule 17 wins,
+  and the copy is ignored until no line is missing.
+- Where does a new line count if it's read together with an old one below it that had been missing? It may
+  have been put in above that one, or come before a retry. If the log has only grown, it counts last, unless
+  the log was empty and is being written again from its first line. Otherwise it counts where it stands.
 
 ## Rules that must always hold
 1. I'm only told to release a car that's at the front of its lane.
@@ -35,6 +41,7 @@
 15. Keeping a lane changes nothing in the release advice, gaps, countdowns, notices or logs.
 16. Nothing but my own scrolling takes the top of the watch list off my screen, and `a` and `c` never
     act on a car that I couldn't see was chosen.
+17. While a line is missing from the log, moving or resending old lines never reorders a lane.
 
 ## Other rules
 - Scans of different cars count in the order of their lines. In the countdowns, a time in the future
@@ -47,10 +54,11 @@
   adds that scan to the log. Until then, the countdowns allow it a takt.
 - A scan of a built car is ignored, as is a line that can't be understood. Both are listed. A scan
   isn't read until its line ends with a line break.
-- To undo a wrong `line` scan or a decision, remove its line from the log and restart. If a log is
-  rewritten while the monitor runs, each line counts where it now stands. A line that's gone still
-  counts where it stood, with a warning until it's put back. It keeps the line number that it had.
+- To undo a wrong `line` scan or a decision, remove its line from the log and restart. A line that's gone
+  keeps the line number that it had. It's missing even if it only repeated another that's still there.
   A scan whose time is corrected repeats the line that's gone, so it's ignored until a restart.
+- While a line is missing, a new one counts just before the old line below it, or after the one above it if
+  that counts later. It comes after any line that's gone from its place.
 - The plan and the scans are files in one folder.
 - plan.csv is read once, at the start. Each id has to be one word, and different from the others.
 - A body is missing if a later car is ahead of it, or if it's in repair or taken out. One that's in a

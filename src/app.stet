@@ -65,7 +65,7 @@ pub fn App.read_scans(edit self, contents: [u8]) {
         and @floor.cars[slot].is_canceled == car.is_canceled
     }
 
-    scan = apply_scan(edit @floor, @plan, line.text) catch e {
+    scan = apply_scan(edit @floor, @plan, line) catch e {
       reason = match e {
         BadLine(problem) => problem.message
         Refusal(refusal) => refusal.message
@@ -96,8 +96,15 @@ fn last_trip(scans: [CountedScan], body: Slot) -> Trip? {
   Trip { scan: last.scan, alike: scans.count(counted => counted.scan == last.scan) }
 }
 
-fn apply_scan(edit floor: Floor, plan: Plan, line: Str) -> Scan {
-  scan = logs.parse_scan(plan, line)
+fn apply_scan(edit floor: Floor, plan: Plan, line: logs.Line) -> Scan {
+  scan = logs.parse_scan(plan, line.text)
+
+  // The floor would take a copy for a new scan, if its car has had another with the same time.
+  if line.is_resent {
+    floor.check_scan(scan.slot, scan.checkpoint, scan.time)
+    fail BadLine.resent
+  }
+
   floor.scan(scan.slot, scan.checkpoint, scan.time)
   scan
 }

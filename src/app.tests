@@ -216,18 +216,20 @@ test "while a line is missing, moving, dropping or resending the others changes 
 ) {
   var rng = random.new(seed), app = new_app(), lines = List<Text>()
   for _ in 0..8 { lines.push(random_scan_line(edit rng)) }
-  var first = copy lines
-  first.insert(rng.below(lines.size + 1), missing_line)
-  app.read_scans(first.join(""))
+  var written = copy lines
+  written.insert(rng.below(lines.size + 1), missing_line)
+  app.read_scans(written.join(""))
   before = copy app
 
   var log = copy lines
   for _ in 0..20 {
+    resent = lines[rng.below(lines.size)]
+    written.push(resent)
     match rng.below(6) {
       0 => log.truncate(rng.below(log.size + 1) / 2)
       1 => rng.shuffle(edit log)
-      2 => log.insert(rng.below(log.size + 1), lines[rng.below(lines.size)])
-      else => log.push(lines[rng.below(lines.size)])
+      2 => log.insert(rng.below(log.size + 1), resent)
+      else => log.push(resent)
     }
 
     if rng.below(3) == 0 { continue }
@@ -236,12 +238,11 @@ test "while a line is missing, moving, dropping or resending the others changes 
     expect app.has_log_lost_lines()
   }
 
-  // Once every line is back, it's as after a restart.
-  log += first
-  rng.shuffle(edit log)
+  // Once every line is back, with every copy of it, it's as after a restart.
+  rng.shuffle(edit written)
   var restarted = new_app()
-  restarted.read_scans(log.join(""))
-  app.read_scans(log.join(""))
+  restarted.read_scans(written.join(""))
+  app.read_scans(written.join(""))
   expect app == restarted
 }
 

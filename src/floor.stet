@@ -217,6 +217,18 @@ fn is_repeat(place: Place, checkpoint: Checkpoint) -> Bool {
   }
 }
 
+// Fails with the reason that this scan wouldn't count.
+pub fn Floor.check_scan(self, slot: Slot, checkpoint: Checkpoint, time: Moment) {
+  require slot < @cars.size
+
+  if @cars[slot].place is :built { fail Refusal.already_built }
+  if checkpoint is :lane(lane) and lane >= @lanes.size { fail Refusal.no_such_lane }
+  if is_repeat(@cars[slot].place, checkpoint) { fail Refusal.repeated }
+  if checkpoint is not :line and @cars[slot].scanned is some(last) and time < last {
+    fail Refusal.outdated
+  }
+}
+
 spec fn others(bodies: [Slot], slot: Slot) -> [Slot] { bodies.filter(body => body != slot) }
 
 // Moves a body to where it was scanned. Scanners miss bodies, so it can come from anywhere, and a
@@ -286,15 +298,9 @@ pub fn Floor.scan(edit self, slot: Slot, checkpoint: Checkpoint, time: Moment) {
     @recent_build is some(after) and after >= before
   }
 
-  if @cars[slot].place is :built { fail Refusal.already_built }
-  if checkpoint is :lane(lane) and lane >= @lanes.size { fail Refusal.no_such_lane }
+  @check_scan(slot, checkpoint, time)
 
   place = @cars[slot].place
-  if is_repeat(place, checkpoint) { fail Refusal.repeated }
-  if checkpoint is not :line and @cars[slot].scanned is some(last) and time < last {
-    fail Refusal.outdated
-  }
-
   @cars[slot].scanned = time
   if place is :conveyor(_) { remove_body(edit @conveyor, slot) }
   if place is :lane(lane) { remove_body(edit @lanes[lane], slot) }

@@ -3,7 +3,8 @@ import time
 import ./floor { Checkpoint, Decision }
 import ./plan { Plan, Slot }
 
-pub data Line { number: Int, text: Text }
+// A line `is_resent` if it's a copy of another, and came while lines were lost.
+pub data Line { number: Int, text: Text, is_resent: Bool = false }
 
 // Remembers what has been read of a growing file.
 pub type Follower {
@@ -12,6 +13,9 @@ pub type Follower {
   // Every line so far, including those that were lost when the file was cut, edited or replaced.
   history: List<Line> = [],
   lost: Set<Text> = Set(),
+  // While lines are lost, the history in the order that it counts, since a line that seems to have
+  // moved may have been sent again.
+  kept_order: List<Line> = [],
 }
 
 pub fn Follower.new() -> Follower { Follower {} }
@@ -25,21 +29,71 @@ pub data News { lines: List<Line>, starts_over: Bool = false }
 
 // Takes all that the file now holds.
 pub fn Follower.read(edit self, contents: [u8]) -> News {
+  var is_appended = false
   if contents.starts_with(@consumed) {
-    added = @read_on(contents)
+    was_empty = @consumed.is_empty()
+    var added = @read_on(contents)
     if not added.any(line => @lost.has(line.text)) {
       @history.extend(added)
+      if @has_lost_lines() {
+        mark_resent(edit added, @kept_order)
+        @kept_order.extend(added)
+      }
+
       return News { lines: added }
     }
+
+    // An editor may empty the file, and then write it again from its first line.
+    is_appended = not (was_empty and added[0].text == @kept_order[0].text)
   }
 
   @consumed.clear()
   @line_count = 0
   current = @read_on(contents)
   lost = count_lost(@history, current)
+  earlier = if @has_lost_lines() { replace(edit @kept_order, []) } else { copy @history }
   @lost = Set.of(lost.keys())
   @history = merge(@history, current, lost)
-  News { lines: @history, starts_over: true }
+  if not @has_lost_lines() { return News { lines: @history, starts_over: true } }
+
+  @kept_order = keep_order(earlier, @history, is_appended)
+  News { lines: @kept_order, starts_over: true }
+}
+
+// Puts the new lines of `merged` among the `earlier` ones, which only change their numbers. A new
+// line goes just before the one below it, unless that would be before the one above it.
+fn keep_order(take earlier: List<Line>, merged: [Line], is_appended: Bool) -> List<Line> {
+  var unmatched = Map<Text, List<Size>>()
+  for at, line in reverse earlier { unmatched.get_or_insert(line.text, []).push(at) }
+
+  var added = List<Line>(), places = List<Size>(), after_above: Size = 0
+  for line in merged {
+    at = unmatched.get_or_insert(line.text, []).pop() else {
+      added.push(line)
+      continue
+    }
+
+    earlier[at].number = line.number
+    if not is_appended { places.grow_to(added.size, max(at, after_above)) }
+    after_above = at + 1
+  }
+
+  places.grow_to(added.size, earlier.size)
+  mark_resent(edit added, earlier)
+
+  var placed = List<(Size, Line)>()
+  for at, line in take added { placed.push((places[at], line)) }
+  for at, line in take earlier { placed.push((at, line)) }
+  placed.sort_by_int(((place, _)) => place)
+  placed.map(((_, line)) => line)
+}
+
+fn mark_resent(edit added: List<Line>, earlier: [Line]) {
+  if added.is_empty() { return }
+
+  var unseen = Set.of(added.map(line => line.text))
+  for line in earlier { _ = unseen.swap_remove(line.text) }
+  for edit line in added { line.is_resent = not unseen.swap_remove(line.text) }
 }
 
 fn count_each(lines: [Line]) -> Map<Text, Int> {
@@ -118,6 +172,7 @@ pub table BadLine | message: Str {
   unknown_car     | "that car isn't in the plan"
   bad_checkpoint  | "it isn't paint, repair, out, lane N or line"
   bad_decision    | "it isn't skip or cancel"
+  resent          | "it was sent again while a line was missing"
 }
 
 data Entry { time: Moment, slot: Slot, what: Text }

@@ -104,7 +104,7 @@ fn order_after(versions: [Text]) -> Text {
 test "a new line counts in its place, though others have moved or been sent again" {
   // It's put in above another line.
   expect order_after(["a b c x", "c a b", "c a N b"]) == "a N b c x"
-  expect order_after(["a b c x", "b c N a"]) == "a b c N x"
+  expect order_after(["a b c x", "b c N a"]) == "a b c x N"
   expect order_after(["a b", "", "c", "c a d", "c a N d"]) == "a b c N d"
 
   // It corrects one.

@@ -1112,6 +1112,8 @@ test "two scans with one time that are sent again while a line is missing don't 
   _ = desk.save_log(lines)
   _ = desk.save_log(lines + batch)
   desk.expect_k1_before_k2()
+  expect desk.app.bad_entries.map(entry => "{entry.line.number}: {entry.reason}")
+    == ["4: it was sent again while a line was missing", "5: it repeats that car's last scan"]
 }
 
 test "a line that's moved counts where it stands once none is missing" {
