@@ -843,12 +843,24 @@ test "a kept lane outlasts a WAIT" {
   expect desk.entry_line() == "ENTER LANE 2: 4 (K4)"
 }
 
-test "while the line is held, a kept lane stays at a loss and says so" {
-  var desk = entry_desk("K1 repair, K3 lane 1, K4 lane 2, K2 paint", lanes: 3, depth: 2)
+test "while the line is held, a kept lane gives way to one that loses nothing, which is kept" {
+  var desk = entry_desk("K1 repair, K2 lane 1, K3 paint")
+  expect desk.release_line() == "HOLD for 1 (K1), in repair"
+  expect desk.entry_line() == "ENTER LANE 1: 3 (K3)"
+  desk.scan("K5 lane 1")
+  expect desk.entry_line() == "ENTER LANE 2: 3 (K3)"
+  desk.scan("K5 out")
+  expect desk.entry_line() == "ENTER LANE 2: 3 (K3)"
+}
+
+test "while the line is held, a kept lane only stays at a loss if every lane would lose a slot" {
+  var desk = entry_desk("K1 repair, K3 lane 1, K4 lane 2, K2 paint", lanes: 3, depth: each(2, 3))
+  expect desk.entry_line() == "ENTER LANE 1: 2 (K2), which loses slot 2"
+  if desk.app.plant.depth == 3 { desk.scan("K5 lane 1") }
   expect desk.entry_line() == "ENTER LANE 1: 2 (K2), which loses slot 2"
   desk.scan("K4 out")
   expect desk.release_line() == "HOLD for 1 (K1), in repair"
-  expect desk.entry_line() == "ENTER LANE 1: 2 (K2), which loses slot 2"
+  expect desk.entry_line() == "ENTER LANE 2: 2 (K2)"
 }
 
 test "a canceled body is kept out, whatever lane it had" {
