@@ -106,6 +106,7 @@ fn Shift.slow_stay(self) -> EntryAdvice? {
   for slot in losses {
     :hold(held) = @forecast().advice else return none
     if slot == held { return none }
+    if @lanes_by_fit(body).any(other => @would_lose(body, other).is_empty()) { return none }
   }
 
   :enter(lane, body, losses)

@@ -1,7 +1,7 @@
 // What the monitor makes of one floor, at one time.
 import ./advice { Advice }
 import ./entry { EntryAdvice, KeptLanes }
-import ./entry_rules { would_lose }
+import ./entry_rules { loses_a_slot, would_lose }
 import ./floor { Floor }
 import ./gap_rules { has_gap, is_lost, stops_line }
 import ./gaps { Gap }
@@ -76,11 +76,20 @@ pub fn Forecast.new(
     }
   }
 
+  // And it loses none while any lane with room would lose none.
+  claim if result.entry is :enter(lane, body, _) {
+    every other in 0..floor.lanes.size {
+      if floor.lanes[other].size < plant.depth and loses_a_slot(floor, plant, now, body, lane) {
+        loses_a_slot(floor, plant, now, body, other)
+      }
+    }
+  }
+
   // The operator is never sent from a kept lane that has room and would lose nothing.
   claim if floor.conveyor.first() is some(next) and kept_lanes.get(next) is some(kept) {
     (result.entry is :enter(lane, body, _) and lane == kept and body == next)
       or not entry_rules.can_enter(floor, plant, next, kept)
-      or entry_rules.loses_a_slot(floor, plant, now, next, kept)
+      or loses_a_slot(floor, plant, now, next, kept)
   }
 
   // A body only waits if another can leave the lanes, so never during a hold. An App has lanes.
