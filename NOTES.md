@@ -1,12 +1,6 @@
 # Notes
 
 ## Open questions
-- May a kept lane be given up for anything but a scan of its body? The ticket says to stay with it, but
-  rules 9 and 10 forbid that once it's full, or would lose a slot with no HOLD, or would lose the slot
-  that's held for. For now those rules win, and the advice is then worked out afresh.
-- During a HOLD, should a kept lane that loses some other slot give way to one that loses none? Rule 10
-  allows it to stay, so for now it does, and the advice says which slot it loses. Giving way would save
-  that slot, if the operator reset the transfer.
 - Should a missed `line` scan end the stop that a scan from the future has caused? It looks just like the
   next slot's build, so for now it does. Until that future time has come, the next car can then be due
   sooner than it was, even if the scanner's clock is only seconds fast.
@@ -42,6 +36,7 @@
 16. Nothing but my own scrolling takes the top of the watch list off my screen, and `a` and `c` never
     act on a car that I couldn't see was chosen.
 17. While a line is missing from the log, moving or resending old lines never reorders a lane.
+18. ENTER never names a lane that loses a slot while a lane with room would lose none.
 
 ## Other rules
 - Scans of different cars count in the order of their lines. In the countdowns, a time in the future

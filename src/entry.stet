@@ -74,18 +74,31 @@ fn stay(
   lane = try kept_lanes.get(body)
   if floor.cars[body].is_canceled { return none }
 
-  kept = try candidates(floor, plant).first_where(candidate => candidate.lane == lane)
-  prove every gap in open_gaps {
-    kept.loses(body, gap) == rules.would_lose(floor, plant, now, body, lane, gap.slot)
+  with_room = candidates(floor, plant)
+  kept = try with_room.first_where(candidate => candidate.lane == lane)
+  prove every candidate in with_room {
+    every gap in open_gaps {
+      candidate.loses(body, gap)
+        == rules.would_lose(floor, plant, now, body, candidate.lane, gap.slot)
+    }
   } by {
-    margin_tells_loss(floor, plant, now, body, kept, gap)
+    margin_tells_loss(floor, plant, now, body, candidate, gap)
   }
 
   losses = kept.losses(body, open_gaps)
   prove rules.are_losses(floor, plant, now, body, lane, losses)
   prove losses.is_empty() != rules.loses_a_slot(floor, plant, now, body, lane)
-  may_enter = if release is :hold(held) { not losses.has(held) } else { losses.is_empty() }
-  if may_enter { :enter(lane, body, losses) } else { none }
+  if losses.is_empty() { return :enter(lane, body, []) }
+
+  :hold(held) = release else return none
+  if losses.has(held) { return none }
+  if first_to_spare(with_room, body, open_gaps) is some(harmless) {
+    prove rules.has_room(floor, plant, harmless.lane)
+    prove not rules.loses_a_slot(floor, plant, now, body, harmless.lane)
+    return none
+  }
+
+  :enter(lane, body, losses)
 }
 
 fn choose_afresh(
@@ -150,8 +163,8 @@ fn choose_afresh(
   :enter(chosen.lane, body, chosen.losses(body, open_gaps))
 }
 
-fn first_to_spare(by_fit: [Candidate], body: Slot, spared: [Gap]) -> Candidate? {
-  by_fit.first_where(candidate => not spared.any(gap => candidate.loses(body, gap)))
+fn first_to_spare(lanes: [Candidate], body: Slot, spared: [Gap]) -> Candidate? {
+  lanes.first_where(candidate => not spared.any(gap => candidate.loses(body, gap)))
 }
 
 fn candidates(floor: Floor, plant: Plant) -> List<Candidate> {

@@ -90,10 +90,12 @@ pub spec fn can_stay(
   body = floor.conveyor.first() else return false
   lane = kept_lanes.get(body) else return false
   can_enter(floor, plant, body, lane)
-    and if release is :hold(held) {
-      not would_lose(floor, plant, now, body, lane, held)
-    } else {
-      not loses_a_slot(floor, plant, now, body, lane)
+    and if loses_a_slot(floor, plant, now, body, lane) {
+      release is :hold(held)
+        and not would_lose(floor, plant, now, body, lane, held)
+        and every other in 0..floor.lanes.size {
+          if has_room(floor, plant, other) { loses_a_slot(floor, plant, now, body, other) }
+        }
     }
 }
 
