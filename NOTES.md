@@ -55,7 +55,7 @@
 - While a line is missing, a new one counts just before the old line below it, or after the one above it if
   that counts later. It comes after any line that's gone from its place.
 - The plan and the scans are files in one folder.
-- plan.csv is read once, at the start. Each id has to be one word, and different from the others.
+- Each id in plan.csv has to be one word, and different from the others.
 - A body is missing if a later car is ahead of it, or if it's in repair or taken out. One that's in a
   lane only has a gap if it's stuck.
 - One early car skips every slot that it passes, and still counts as one misplaced car.
