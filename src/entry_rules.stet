@@ -328,8 +328,6 @@ proof fn entering_uses_spare_place(
     room(after, plant.depth, bodies, slot) == room(floor, plant.depth, bodies, slot)
   }
 
-  prove after.lanes.sum(bodies => room(after, plant.depth, bodies, slot))
-    == after.lanes.sum(bodies => room(floor, plant.depth, bodies, slot))
   prove room(floor, plant.depth, after.lanes[lane], slot)
     == room(floor, plant.depth, floor.lanes[lane], slot)
       - Int(slot < body or has_later(floor, floor.lanes[lane], slot))
