@@ -144,7 +144,7 @@ pub fn Floor.last_build(self, now: Moment) -> Moment? {
   claim (result is none) == (@line_at == 0)
   claim if result is some(last) {
     (any car in @cars { car.place is :built and car.scanned == last })
-      and (last <= now or last == @recent_build)
+      and if @recent_build is some(recent) and recent > now { last == recent } else { last <= now }
   }
 
   claim every car in @cars {
