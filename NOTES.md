@@ -43,6 +43,7 @@
   counts as now.
 - A scan that's both a repeat and dated too early is listed as a repeat. Any scan of a built car is
   listed as "already built". The age of the last scan, in the header, leaves out those that are ignored.
+  It goes by the last line, even if a line above has a later time.
 - A scan is believed even if earlier ones were missed, so a lane can be overfull. A body that never
   had a `paint` scan isn't in the painted order, and nor is one that's in repair or taken out.
 - If a `line` scan is missed, the body stays in its lane, and its slot shows as skipped, until someone
