@@ -691,6 +691,16 @@ test "just the lane that ENTER names is marked, and it's in view if it fits" (se
   }
 }
 
+test "a screen that grows draws all the lanes that fit, with both advised ones" {
+  (lanes, from, to) = (each(12, 20), each(12, 20, 28), each(44, 50))
+  var desk = entry_desk("K1 lane 10, K3 lane 10, K2 paint", lanes)
+  desk.session.resize((80, from))
+  expect desk.shows_all(["◀ Lane 10", "ENTER LANE 1:"])
+  desk.session.resize((80, to))
+  text = desk.text()
+  expect text.count(" Lane ") == to / 4 and text.contains("◀ Lane 10") and text.contains("← enter")
+}
+
 test "Tab lets the lane to enter be scrolled away" {
   var desk = entry_desk("K1 repair, K2 lane 20, K3 paint", lanes: 20)
   expect desk.press(up).contains("← enter")
