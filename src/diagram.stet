@@ -36,11 +36,7 @@ fn lane_list(app: App, layout: LaneLayout, is_browsing: Bool) {
   rows = min(app.floor.lanes.size, layout.lane_rows)
   scrolls = rows < app.floor.lanes.size
   width = layout.columns - 3  // less the borders, and the column that's kept for a scroll bar
-  if not is_browsing and lanes_to_show(app, rows) is some((top, bottom)) {
-    (first, end) = ui.visible_items("lanes")
-    if top < first or bottom >= end { ui.scroll_to("lanes", top) }
-  }
-
+  keep_in_view(if is_browsing { none } else { lanes_to_show(app, rows) })
   ui.scroll_list(
     "lanes",
     app.floor.lanes.size,
@@ -50,6 +46,15 @@ fn lane_list(app: App, layout: LaneLayout, is_browsing: Bool) {
   )
 
   ui.styled_text(conveyor_row(app), wraps: false)
+}
+
+// This asks only once for each view of the lanes. A list that has grown never gets to fill its new
+// rows if it's told to scroll in every pass.
+fn keep_in_view(wanted: (Lane, Lane)?) {
+  (first, end) = ui.visible_items("lanes")
+  (top, bottom) = wanted else (first, first)
+  is_new = ui.has_changed("lanes in view", "{first} {end} {top} {bottom}")
+  if is_new and (top < first or bottom >= end) { ui.scroll_to("lanes", top) }
 }
 
 fn lane_to_release(app: App) -> Lane? {
