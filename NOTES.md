@@ -1,16 +1,5 @@
 # Notes
 
-## Open questions
-- Should a missed `line` scan end the stop that a scan from the future has caused? It looks just like the
-  next slot's build, so for now it does. Until that future time has come, the next car can then be due
-  sooner than it was, even if the scanner's clock is only seconds fast.
-- While a line is missing, is an exact copy of an old line ever a new scan? The ticket leaves new lines as
-  they were, but a copy could reorder a lane if its car has two scans with one time. For now rule 17 wins,
-  and the copy is ignored until no line is missing.
-- Where does a new line count if it's read together with an old one below it that had been missing? It may
-  have been put in above that one, or come before a retry. If the log has only grown, it counts last, unless
-  the log was empty and is being written again from its first line. Otherwise it counts where it stands.
-
 ## Rules that must always hold
 1. I'm only told to release a car that's at the front of its lane.
 2. The misplaced cars are the fewest that explain the painted order. One late car never makes the
@@ -55,6 +44,9 @@
   A scan whose time is corrected repeats the line that's gone, so it's ignored until a restart.
 - While a line is missing, a new one counts just before the old line below it, or after the one above it if
   that counts later. It comes after any line that's gone from its place.
+- A new line that's read together with a missing one that has come back below it counts last, if the log has
+  only grown. That doesn't go for a log that was empty and is being written again from its first line.
+- While a line is missing, an exact copy of an old line is never a new scan. It's ignored until none is missing.
 - The plan and the scans are files in one folder.
 - Each id in plan.csv has to be one word, and different from the others.
 - A body is missing if a later car is ahead of it, or if it's in repair or taken out. One that's in a
@@ -77,7 +69,8 @@
   or an earlier one is on the conveyor.
 - A `line` scan that's dated in the future stops the countdowns until that time or the next slot's build,
   which is any build below it in the log that moves the line on. Once its time has come, it counts like any
-  other, so the next car is then due in a takt.
+  other, so the next car is then due in a takt. A missed `line` scan that moves the line on ends the stop too,
+  so until that time the next car can be due sooner than it was.
 - A canceled body at the front of a lane is recommended first, to be taken out (`out`). If it's
   scanned at the line anyway, it counts as built.
 - Only a car on the watch list can be skipped or canceled from the screen. The logs are read again
