@@ -1,59 +1,11 @@
-// A Session runs the view with no terminal.
 import random
 import tasks
 import time
+import ./desk { Desk, Setup, down, left, right, small, up, usual }
 import ./helpers { numbered_plan, start }
-import ./plant { Plant }
-
-const up = "\x1b[A"
-const down = "\x1b[B"
-const left = "\x1b[D"
-const right = "\x1b[C"
-
-// A monitor of twelve cars and two lanes of three.
-type Desk {
-  app: App = App.new(numbered_plan(12), Plant { lanes: 2, depth: 3, takt: 60s, travel: 90s }),
-  screen: Screen = Screen {},
-  session: ui.Session = ui.Session.new((80, 24)),
-  scans: Text = "",
-  decisions: Text = "",
-  now: Moment = start,
-}
-
-// Takes scans such as "K1 paint, K1 lane 2".
-fn Desk.scan(edit self, scans: Str) {
-  for scan in scans.split(',') { @scans.add("{time.format(@now)} {scan}\n") }
-  @app.read_scans(@scans)
-}
-
-fn Desk.frame(edit self) -> tui.Frame {
-  @app.refresh(@now)
-  @session.render((edit provider) => with ui.View = edit provider {
-    show(@app, edit @screen)
-    @app.keep_named_lane()
-  })
-}
-
-// Returns the screen, with each run of spaces as one.
-fn Desk.text(edit self) -> Text {
-  @frame().text().lines().map(line => line.words().list().join(" ")).join("\n")
-}
-
-// Returns the screen after the keys.
-fn Desk.press(edit self, keys: Str) -> Text {
-  _ = @text()
-  @session.send_keys(keys)
-  @text()
-}
-
-fn desk_after(scans: Str) -> Desk {
-  var desk = Desk {}
-  desk.scan(scans)
-  desk
-}
 
 test "the lanes are drawn front first, with their free places" {
-  var desk = desk_after("K2 line, K4 lane 1, K1 lane 1, K5 paint, K3 paint")
+  var desk = Desk(small, "K2 line, K4 lane 1, K1 lane 1, K5 paint, K3 paint")
   desk.now += 75s
   text = desk.text()
   expect text.contains("Built 1 of 12") and text.contains("Last scan 1:15 ago")
@@ -62,45 +14,45 @@ test "the lanes are drawn front first, with their free places" {
 }
 
 test "a lane with too many bodies shows them all" {
-  var desk = desk_after("K1 lane 1, K2 lane 1, K3 lane 1, K4 lane 1")
+  var desk = Desk(small, "K1 lane 1, K2 lane 1, K3 lane 1, K4 lane 1")
   expect desk.text().contains("1 2 3 4 │ 4/3 overfull: was a scan missed?")
 }
 
 test "nothing is forgotten when the scans are cut short" {
-  var desk = desk_after("K2 line")
+  var desk = Desk(small, "K2 line")
   desk.app.read_scans("")
   expect desk.text().contains("A log was rewritten") and desk.app.floor.skipped() == [0]
 }
 
 test "a scan that's corrected in the log keeps its place in the lane" {
-  var desk = desk_after("K2 lnae 1, K1 lane 1")
+  var desk = Desk(small, "K2 lnae 1, K1 lane 1")
   desk.app.read_scans(desk.scans.replace("lnae", "lane"))
   expect desk.app.floor.lanes[0] == [1, 0]
   expect desk.text().contains("RELEASE LANE 1: 2 (K2)")
 }
 
 test "a bad scan is set aside, and the rest are read" {
-  desk = desk_after("K1 line, K1 paint, K99 paint, K2 lane 3, K2 lane 2")
+  desk = Desk(small, "K1 line, K1 paint, K99 paint, K2 lane 3, K2 lane 2")
   expect desk.app.bad_entries.map(entry => entry.line.number) == [2, 3, 4]
   expect desk.app.floor.lanes == [[], [1]]
 }
 
 test "the lines that were ignored are listed, with the reason" {
-  var desk = desk_after("K1 paint, K99 paint")
+  var desk = Desk(small, "K1 paint, K99 paint")
   expect desk.text().contains("Ignored lines: 1")
   expect desk.press("{right}{right}").contains("scans.log line 2: that car isn't in the plan")
   expect not desk.press(left).contains("scans.log line 2")
 }
 
 test "only the late car is marked as misplaced" {
-  var desk = desk_after("K1 paint, K2 repair, K3 paint, K4 paint, K5 paint, K2 paint, K6 paint")
+  var desk = Desk(small, "K1 paint, K2 repair, K3 paint, K4 paint, K5 paint, K2 paint, K6 paint")
   text = desk.text()
   expect text.contains("1 3 4 5 <2 6") and text.contains("Misplaced: 1 of 6")
   expect desk.press(right).contains("2 K2 arriving late")
 }
 
 test "a missing body's countdown runs until its gap is lost" {
-  var desk = desk_after("K1 line, K2 lane 1, K3 repair, K4 lane 1")
+  var desk = Desk(small, "K1 line, K2 lane 1, K3 repair, K4 lane 1")
   expect desk.text().contains("3 K3 in repair 2:00 can be repaired")
   desk.now += 45s
   text = desk.text()
@@ -109,7 +61,7 @@ test "a missing body's countdown runs until its gap is lost" {
 }
 
 test "adding a missed line scan doesn't lose a gap" {
-  var desk = desk_after("K2 line, K3 lane 1, K4 repair, K5 lane 1")
+  var desk = Desk(small, "K2 line, K3 lane 1, K4 repair, K5 lane 1")
   desk.now = start - 60s
   desk.scan("K1 line")
   desk.now = start
@@ -117,7 +69,7 @@ test "adding a missed line scan doesn't lose a gap" {
 }
 
 test "a skipped car is listed wherever its body is, until it's built" {
-  var desk = desk_after("K2 line")
+  var desk = Desk(small, "K2 line")
   expect desk.text().contains("1 K1 not painted SKIPPED")
   desk.scan("K1 paint, K1 lane 2, K3 line")
   expect desk.text().contains("1 K1 in lane 2 SKIPPED")
@@ -126,7 +78,7 @@ test "a skipped car is listed wherever its body is, until it's built" {
 }
 
 test "the cursor stays on its car when a row above it goes" {
-  var desk = desk_after("K4 line")
+  var desk = Desk(small, "K4 line")
   _ = desk.press(down)
   desk.scan("K1 line")
   _ = desk.text()
@@ -134,7 +86,7 @@ test "the cursor stays on its car when a row above it goes" {
 }
 
 test "the banner says what to do next, and the lane is marked" {
-  var desk = desk_after("K1 repair, K2 lane 2")
+  var desk = Desk(small, "K1 repair, K2 lane 2")
   expect desk.text().contains("HOLD for 1 (K1), in repair") and not desk.text().contains("◀")
   desk.scan("K3 lane 1")
   expect desk.text().contains("RELEASE LANE 2: 2 (K2), which skips 1 lost slot")
@@ -144,7 +96,7 @@ test "the banner says what to do next, and the lane is marked" {
 }
 
 test "a skipped slot is acknowledged at once, but a gap is only skipped after y" {
-  var desk = desk_after("K2 line, K3 repair")
+  var desk = Desk(small, "K2 line, K3 repair")
   _ = desk.press("a")
   expect desk.screen.request.take() == :decide(Ruling { slot: 0, decision: :skip })
   expect desk.press("{down}a").contains("Skip 3 (K3)?")
@@ -154,7 +106,7 @@ test "a skipped slot is acknowledged at once, but a gap is only skipped after y"
 }
 
 test "y answers for the car that was asked about, even if others have left the list" {
-  var desk = desk_after("K4 line")
+  var desk = Desk(small, "K4 line")
   expect desk.press("{down}c").contains("Cancel 2 (K2)?")
   desk.scan("K1 line")
   _ = desk.press("y")
@@ -162,14 +114,14 @@ test "y answers for the car that was asked about, even if others have left the l
 }
 
 test "the keys wait even if the chosen car left while another list was shown" {
-  var desk = desk_after("K3 line")
+  var desk = Desk(small, "K3 line")
   _ = desk.press(right)
   desk.scan("K1 line")
   expect desk.press("{left}a").contains("The list has changed") and desk.screen.request is none
 }
 
 test "nothing can be decided while the watch list is hidden or empty" {
-  var desk = desk_after("K2 line")
+  var desk = Desk(small, "K2 line")
   _ = desk.press("{right}acy")
   desk.scan("K1 line")
   _ = desk.press("{left}acy")
@@ -177,7 +129,7 @@ test "nothing can be decided while the watch list is hidden or empty" {
 }
 
 test "a short screen still lists the skipped cars" {
-  var desk = desk_after("K2 line")
+  var desk = Desk(small, "K2 line")
   desk.session.resize((80, 12))
   expect desk.text().contains("1 K1 not painted SKIPPED")
 }
@@ -186,9 +138,7 @@ test "80 columns show a whole VIN beside the longest outlook" {
   vin = "WVWZZZ1JZXW0000"
   var cars = "car,seats,dashboard\n"
   for number in 1..=12 { cars.add("{vin}{number.zero_pad(2)},S,D\n") }
-  plant = Plant { lanes: 1, depth: 3, takt: 60s, travel: 90s }
-  var desk = Desk { app: App.new(plan.Plan.parse(cars), plant) }
-  desk.scan("{vin}12 lane 1")
+  var desk = Desk(Setup { ..small, plan: plan.Plan.parse(cars), lanes: 1 }, "{vin}12 lane 1")
   expect desk.text().contains("1 {vin}01 not painted 0:00 LOST: every lane has a later car")
 }
 
@@ -198,7 +148,7 @@ test "no scans, keys or screen size break the view, or put the cursor on an unli
   rows: u8,
 ) {
   checkpoints = ["paint", "repair", "out", "lane 1", "lane 2", "lane 3", "line"]
-  var desk = Desk { session: ui.Session.new((Int(columns), Int(rows))) }
+  var desk = Desk(Setup { ..small, screen_size: (Int(columns), Int(rows)) })
   for (car, checkpoint, choice) in moves {
     desk.scan("K{car % 13} {checkpoints[checkpoint % checkpoints.size]}")
     desk.now += 20s
@@ -213,20 +163,13 @@ test "no scans, keys or screen size break the view, or put the cursor on an unli
 }
 
 test "Tab moves to the lanes if they don't all fit, so that they can be scrolled" {
-  var desk = Desk {
-    app: App.new(numbered_plan(12), Plant { lanes: 9, depth: 3, takt: 60s, travel: 90s }),
-  }
-
-  desk.scan("K3 line")
+  var desk = Desk(Setup { ..small, lanes: 9 }, "K3 line")
   expect not desk.press(down).contains("Lane 7") and desk.screen.cursor.slot == 1
   expect desk.press("\t{down}").contains("Lane 7")
 }
 
 test "the arrows choose a car when the first ones are listed, even if the lanes scroll" {
-  var desk = Desk {
-    app: App.new(numbered_plan(12), Plant { lanes: 9, depth: 3, takt: 60s, travel: 90s }),
-  }
-
+  var desk = Desk(Setup { ..small, lanes: 9 })
   _ = desk.text()
   desk.scan("K4 line")
   _ = desk.press("{down}a")
@@ -235,8 +178,7 @@ test "the arrows choose a car when the first ones are listed, even if the lanes 
 
 test "until Tab is pressed, the arrows choose a car, whatever came before" (moves: List<u8>) {
   // These lanes scroll on a screen of fewer than 36 rows.
-  plant = Plant { lanes: 9, depth: 3, takt: 60s, travel: 90s }
-  var desk = Desk { app: App.new(numbered_plan(12), plant) }
+  var desk = Desk(Setup { ..small, lanes: 9 })
   for move in moves {
     match move % 7 {
       0 => desk.session.send_keys(left)
@@ -256,14 +198,8 @@ test "until Tab is pressed, the arrows choose a car, whatever came before" (move
   expect desk.screen.request == :decide(Ruling { slot: 1, decision: :skip })
 }
 
-// Takes a decision such as "K1 cancel".
-fn Desk.decide(edit self, decision: Str) {
-  @decisions.add("{time.format(@now)} {decision}\n")
-  @app.read_decisions(@decisions)
-}
-
 test "a canceled body is marked, and the banner says to take it out" {
-  var desk = desk_after("K1 lane 1, K2 lane 2")
+  var desk = Desk(small, "K1 lane 1, K2 lane 2")
   desk.decide("K2 cancel")
   text = desk.text()
   expect text.contains("TAKE OUT OF LANE 2: 2 (K2) is canceled") and text.contains("◀ Lane 2 │ 2x")
@@ -271,14 +207,14 @@ test "a canceled body is marked, and the banner says to take it out" {
 
 test "the banner says that a car was skipped, whether by the line or by a planner" {
   (is_passed, is_acknowledged) = (each(false, true), each(false, true))
-  var desk = desk_after("K1 lane 1")
+  var desk = Desk(small, "K1 lane 1")
   if is_passed { desk.scan("K2 line") }
   if is_acknowledged { desk.decide("K1 skip") }
   expect desk.text().contains("1 (K1), which was skipped") == (is_passed or is_acknowledged)
 }
 
 test "the banner still counts the lost slots that a skipped car will pass" {
-  var desk = desk_after("K2 lane 1, K1 lane 1")
+  var desk = Desk(small, "K2 lane 1, K1 lane 1")
   desk.decide("K2 skip")
   expect desk.text().contains("2 (K2), which was skipped and skips 1 lost slot")
 }
@@ -293,12 +229,12 @@ test "a gap that the lanes have lost says why" {
     ),
   )
 
-  var desk = desk_after(scans)
+  var desk = Desk(small, scans)
   expect desk.text().contains(row)
 }
 
 test "the plan isn't complete while a car is skipped" {
-  var desk = Desk {}
+  var desk = Desk(small)
   for number in 2..=12 { desk.scan("K{number} line") }
   desk.decide("K1 skip")
   expect not desk.text().contains("Plan complete")
@@ -307,7 +243,7 @@ test "the plan isn't complete while a car is skipped" {
 }
 
 test "a scan from the future is pointed out, and counts as now" {
-  var desk = desk_after("K1 line")
+  var desk = Desk(small, "K1 line")
   desk.now -= 10m
   expect desk.text().contains("Next slot 1:00 Last scan 10:00 ahead")
 }
@@ -318,7 +254,7 @@ test "the screen only offers a car that it draws in front, and lists each skippe
 ) {
   events = ["paint", "repair", "lane 1", "lane 2", "lane 1", "lane 2", "line", "skip", "cancel"]
   history = moves.map(((car, event)) => (Int(car) % 7 + 1, events[event % events.size]))
-  var desk = Desk {}
+  var desk = Desk(small)
   for (number, event) in history {
     if event is "skip" | "cancel" {
       desk.decide("K{number} {event}")
@@ -354,7 +290,7 @@ fn Desk.lists(self, slot: Slot) -> Bool { @app.forecast.watch_list.any(row => ro
 // Each seed stands for a long run, since it takes several moves to get a key wrong.
 test "keys only decide on a listed car, and wait whenever the chosen one leaves" (seed: u64) {
   var rng = random.new(seed), wait = 0s
-  var desk = desk_after("K3 line, K4 repair, K5 repair, K6 out")
+  var desk = Desk(small, "K3 line, K4 repair, K5 repair, K6 out")
   _ = desk.text()
   for _ in 0..40 {
     (chosen, asked) = (desk.screen.cursor.slot, desk.screen.confirming)
@@ -397,17 +333,8 @@ test "keys only decide on a listed car, and wait whenever the chosen one leaves"
   }
 }
 
-// The decision that's been requested, or else the one that's being asked about.
-fn Desk.take_ruling(edit self) -> Ruling? {
-  if @screen.request.take() is some(:decide(ruling)) { ruling } else { @screen.confirming }
-}
-
-fn desk_with_lanes(lanes: plant.Count, depth: plant.Count, car_count: Size = 200) -> Desk {
-  Desk { app: App.new(numbered_plan(car_count), Plant { lanes, depth, takt: 60s, travel: 3m }) }
-}
-
 fn large_plant() -> Desk {
-  var desk = desk_with_lanes(10, 15)
+  var desk = Desk(Setup { plan: numbered_plan(200), lanes: 10, depth: 15 })
   for slot in 0..140 { desk.scan("K{slot + 1} lane {10 - slot % 10}") }
   desk
 }
@@ -425,7 +352,7 @@ test "a lane of any length shows its last body, its count and all the front bodi
   var rng = random.new(seed)
   (depth, count) = (1 + rng.below(30), rng.below(31))
   (car_count, body_width) = [(99, 5), (100, 6), (1000, 7)][rng.below(3)]
-  var desk = desk_with_lanes(1 + rng.below(12), depth, car_count)
+  var desk = Desk(Setup { plan: numbered_plan(car_count), lanes: 1 + rng.below(12), depth })
   bodies = List.filled_by(count, slot => "{slot + 1}")
   for body in bodies { desk.scan("K{body} lane 1") }
 
@@ -455,7 +382,8 @@ test "a lane of any length shows its last body, its count and all the front bodi
 test "until Tab is pressed, the lane that the advice names is in view" (seed: u64) {
   (page_up, page_down, wheel_on_lanes) = ("\x1b[5~", "\x1b[6~", "\x1b[<65;20;5M")
   keys = [up, down, left, right, page_up, page_down, wheel_on_lanes]
-  var rng = random.new(seed), desk = desk_with_lanes(12, 3, car_count: 40), next = 1
+  var rng = random.new(seed), next = 1
+  var desk = Desk(Setup { plan: numbered_plan(40), lanes: 12, depth: 3 })
   for _ in 0..30 {
     match rng.below(7) {
       0 | 1 => desk.scan("K{next + rng.below(4) / 3} lane {1 + rng.below(12)}")
@@ -505,7 +433,7 @@ test "a Tab that didn't reach the lanes doesn't let the advised one out of view"
 test "the warning names the first scan that counted and is more than a minute ahead" (seed: u64) {
   checkpoints = ["paint", "repair", "lane 1", "lane 3", "line"]
   times = [0s, 60s, 60001ms, 2m, 3m, 1h].map(offset => start + offset)
-  var rng = random.new(seed), desk = Desk {}, dates = List<(Int, Moment)>()
+  var rng = random.new(seed), desk = Desk(small), dates = List<(Int, Moment)>()
   for number in 1..=12 {
     desk.now = times[rng.below(times.size)]
     if rng.below(5) == 0 {
@@ -527,29 +455,14 @@ test "the warning names the first scan that counted and is more than a minute ah
 }
 
 test "the warning follows its scan when the log is rewritten" {
-  var desk = desk_after("K1 line")
+  var desk = Desk(small, "K1 line")
   desk.now -= 1h
   desk.app.read_scans("{time.format(desk.now)} K2 paint\n{desk.scans}")
   expect desk.text().contains("line 2 is dated in the future")
 }
 
-// A monitor of nine cars.
-fn entry_desk(
-  scans: Str,
-  lanes: plant.Count = 4,
-  depth: plant.Count = 6,
-  travel: plant.Travel = 3m,
-) -> Desk {
-  var desk = Desk { app: App.new(numbered_plan(9), Plant { lanes, depth, takt: 60s, travel }) }
-  desk.scan(scans)
-  desk
-}
-
-fn Desk.release_line(edit self) -> Text { @text().lines()[1] }
-fn Desk.entry_line(edit self) -> Text { @text().lines()[2] }
-
 test "the entry advice follows the first arriving body" {
-  var desk = desk_with_lanes(4, 6, car_count: 9)
+  var desk = Desk(usual)
   expect desk.entry_line() == "Nothing is arriving"
   desk.scan("K1 paint, K2 paint")
   expect desk.entry_line() == "ENTER LANE 1: 1 (K1)"
@@ -561,14 +474,14 @@ test "the entry advice follows the first arriving body" {
 }
 
 test "the entry advice stays on a body whose lane scan was missed" {
-  var desk = entry_desk("K1 paint, K2 paint, K3 paint, K2 lane 1")
+  var desk = Desk(usual, "K1 paint, K2 paint, K3 paint, K2 lane 1")
   expect desk.entry_line() == "ENTER LANE 2: 1 (K1)"
   desk.scan("K1 line")
   expect desk.entry_line() == "ENTER LANE 1: 3 (K3)"
 }
 
 test "a body enters behind the car that comes closest before it" {
-  var desk = entry_desk("K1 lane 2, K3 lane 3, K6 lane 4, K2 repair, K4 paint")
+  var desk = Desk(usual, "K1 lane 2, K3 lane 3, K6 lane 4, K2 repair, K4 paint")
   expect desk.entry_line() == "ENTER LANE 3: 4 (K4)"
   desk.scan("K4 lane 3, K2 paint")
   expect desk.entry_line() == "ENTER LANE 2: 2 (K2)"
@@ -577,7 +490,7 @@ test "a body enters behind the car that comes closest before it" {
 const last_clear_lane = "K1 lane 1, K5 lane 1, K2 lane 2, K3 repair, K4 repair, K6 paint"
 
 test "a body waits for a release that may free a better place" {
-  var desk = entry_desk(last_clear_lane, lanes: 2, depth: 2, travel: 0s)
+  var desk = Desk(Setup { lanes: 2, depth: 2, travel: 0s }, last_clear_lane)
   expect desk.release_line() == "RELEASE LANE 1: 1 (K1)"
   expect desk.entry_line() == "WAIT with 6 (K6): lane 2 would lose slot 3 and 1 more"
   desk.scan("K1 line")
@@ -585,7 +498,7 @@ test "a body waits for a release that may free a better place" {
 }
 
 test "a body doesn't wait for the sake of a skipped slot" {
-  var desk = entry_desk(last_clear_lane, lanes: 2, depth: 2, travel: 0s)
+  var desk = Desk(Setup { lanes: 2, depth: 2, travel: 0s }, last_clear_lane)
   desk.decide("K4 skip")
   expect desk.entry_line() == "WAIT with 6 (K6): lane 2 would lose slot 3"
   desk.decide("K3 skip")
@@ -594,7 +507,7 @@ test "a body doesn't wait for the sake of a skipped slot" {
 
 test "a wait ends when time has lost its slot, with no new scan or key" {
   scans = "K1 line, K2 lane 1, K5 lane 1, K3 lane 2, K4 repair, K6 paint"
-  var desk = entry_desk(scans, lanes: 2, depth: 2)
+  var desk = Desk(Setup { lanes: 2, depth: 2 }, scans)
   expect desk.entry_line() == "WAIT with 6 (K6): lane 2 would lose slot 4"
   desk.now += 1s
   expect desk.entry_line() == "ENTER LANE 2: 6 (K6)"
@@ -602,7 +515,7 @@ test "a wait ends when time has lost its slot, with no new scan or key" {
 
 test "while the line is held, a body enters the lane that spares the held slot" {
   (decision, line) = each(("K1 skip", "ENTER LANE 2: 2 (K2)"), ("K2 skip", "ENTER LANE 1: 2 (K2)"))
-  var desk = entry_desk("K1 repair, K3 lane 1, K2 paint", lanes: 2, depth: 2)
+  var desk = Desk(Setup { lanes: 2, depth: 2 }, "K1 repair, K3 lane 1, K2 paint")
   expect desk.release_line() == "HOLD for 1 (K1), in repair"
   expect desk.entry_line() == "ENTER LANE 1: 2 (K2), which loses slot 2"
   desk.decide(decision)
@@ -610,12 +523,13 @@ test "while the line is held, a body enters the lane that spares the held slot" 
 }
 
 test "among lanes with a later car, a skipped body enters the shorter" {
-  var desk = entry_desk("K2 line, K3 lane 1, K4 lane 1, K5 lane 2, K1 paint", lanes: 2, depth: 3)
+  var desk =
+    Desk(Setup { lanes: 2, depth: 3 }, "K2 line, K3 lane 1, K4 lane 1, K5 lane 2, K1 paint")
   expect desk.entry_line() == "ENTER LANE 2: 1 (K1)"
 }
 
 test "a canceled body in a lane doesn't count as a later car" {
-  var desk = entry_desk("K5 repair", lanes: 3, depth: 3)
+  var desk = Desk(Setup { lanes: 3, depth: 3 }, "K5 repair")
   desk.decide("K5 cancel")
   desk.scan("K1 lane 2, K5 lane 2, K2 paint")
   expect desk.entry_line() == "ENTER LANE 2: 2 (K2)"
@@ -629,7 +543,7 @@ test "a wait or a loss stands out from a plain ENTER, even with no colors" {
     ("K1 lane 1, K2 lane 1, K3 lane 2, K4 lane 2, K5 paint", "is full", true),
   )
 
-  var desk = entry_desk(scans, lanes: 2, depth: 2)
+  var desk = Desk(Setup { lanes: 2, depth: 2 }, scans)
   runs = desk.frame().runs()[2]
   expect runs.any(run => run.text.contains(word) and run.style.bold == stands_out)
   expect runs.any(run => run.style.reverse) == stands_out
@@ -642,13 +556,13 @@ test "a long lane makes room for the entry mark" {
 }
 
 test "the lanes to release and to enter are both in view, if they fit together" {
-  var desk = entry_desk("K1 lane 6, K2 lane 9, K4 repair, K3 paint", lanes: 20)
+  var desk = Desk(Setup { lanes: 20 }, "K1 lane 6, K2 lane 9, K4 repair, K3 paint")
   expect desk.entry_line() == "ENTER LANE 9: 3 (K3)"
   expect desk.text().contains("◀ Lane 6 ") and desk.text().contains("Lane 9 ")
   desk.scan("K2 lane 20")
   expect desk.entry_line() == "ENTER LANE 9: 3 (K3)" and desk.text().contains("Lane 9 ")
 
-  desk = entry_desk("K1 lane 6, K2 lane 9, K4 repair, K3 paint, K2 lane 20", lanes: 20)
+  desk = Desk(Setup { lanes: 20 }, "K1 lane 6, K2 lane 9, K4 repair, K3 paint, K2 lane 20")
   expect desk.entry_line() == "ENTER LANE 20: 3 (K3)" and desk.text().contains("◀ Lane 6 ")
 
   desk.session.resize((80, 12))
@@ -663,7 +577,7 @@ fn named_lane(line: Str) -> Int? { (try line.cut_text("LANE ").1).cut(':').0.to_
 test "just the lane that ENTER names is marked, and it's in view if it fits" (seed: u64) {
   (page_down, wheel_on_lanes) = ("\x1b[6~", "\x1b[<65;20;5M")
   keys = [up, down, left, right, page_down, wheel_on_lanes]
-  var rng = random.new(seed), desk = desk_with_lanes(12, 2, car_count: 9)
+  var rng = random.new(seed), desk = Desk(Setup { lanes: 12, depth: 2 })
   for _ in 0..30 {
     car = "K{1 + rng.below(6)}"
     match rng.below(12) {
@@ -693,7 +607,7 @@ test "just the lane that ENTER names is marked, and it's in view if it fits" (se
 
 test "a screen that grows draws all the lanes that fit, with both advised ones" {
   (lanes, from, to) = (each(12, 20), each(12, 20, 28), each(44, 50))
-  var desk = entry_desk("K1 lane 10, K3 lane 10, K2 paint", lanes)
+  var desk = Desk(Setup { lanes }, "K1 lane 10, K3 lane 10, K2 paint")
   desk.session.resize((80, from))
   expect desk.shows_all(["◀ Lane 10", "ENTER LANE 1:"])
   desk.session.resize((80, to))
@@ -702,7 +616,7 @@ test "a screen that grows draws all the lanes that fit, with both advised ones" 
 }
 
 test "Tab lets the lane to enter be scrolled away" {
-  var desk = entry_desk("K1 repair, K2 lane 20, K3 paint", lanes: 20)
+  var desk = Desk(Setup { lanes: 20 }, "K1 repair, K2 lane 20, K3 paint")
   expect desk.press(up).contains("← enter")
   expect not desk.press("\t{up}").contains("← enter")
   expect desk.press("\t").contains("← enter")
@@ -710,13 +624,13 @@ test "Tab lets the lane to enter be scrolled away" {
 
 test "the lane is marked for an ENTER at a loss, but not for a WAIT" {
   (scans, is_marked) = each(("K1 repair, K3 lane 1, K2 paint", true), (last_clear_lane, false))
-  var desk = entry_desk(scans, lanes: 2, depth: 2)
+  var desk = Desk(Setup { lanes: 2, depth: 2 }, scans)
   expect desk.text().contains("← enter") == is_marked
 }
 
 test "a short screen keeps the advice, its lane and a watched car, with three rows of messages" {
   (lanes, rows) = (each(1, 2, 4, 20), each(12, 13, 20))
-  var desk = entry_desk("K1 lane {lanes}, K4 repair, K2 paint", lanes)
+  var desk = Desk(Setup { lanes }, "K1 lane {lanes}, K4 repair, K2 paint")
   desk.session.resize((80, rows))
   var shown: List<Text> = [
     "RELEASE LANE",
@@ -736,14 +650,9 @@ test "a short screen keeps the advice, its lane and a watched car, with three ro
   expect desk.shows_all(shown + ["This message", "long."])
 }
 
-fn Desk.shows_all(edit self, parts: [Text]) -> Bool {
-  text = @text()
-  parts.all(part => text.contains(part))
-}
-
 test "the arrows stay where Tab left them when a message takes the lanes' border" {
   has_tabbed = each(false, true)
-  var desk = entry_desk("K1 lane 9, K4 repair, K5 repair", lanes: 20)
+  var desk = Desk(Setup { lanes: 20 }, "K1 lane 9, K4 repair, K5 repair")
   desk.session.resize((80, 12))
   desk.now -= 1h
   _ = desk.press(if has_tabbed { "\t" } else { "" })
@@ -755,7 +664,7 @@ test "the arrows stay where Tab left them when a message takes the lanes' border
 
 // Lane 3 was named for K2, and lane 1 has since come to fit better.
 fn desk_keeping_lane_3() -> Desk {
-  var desk = entry_desk("K1 lane 3, K2 paint")
+  var desk = Desk(usual, "K1 lane 3, K2 paint")
   expect desk.entry_line() == "ENTER LANE 3: 2 (K2)"
   desk.scan("K1 line")
   expect desk.entry_line() == "ENTER LANE 3: 2 (K2)"
@@ -769,7 +678,7 @@ test "the entry mark stays with the kept lane" {
 }
 
 test "a lane is kept while a better one empties" {
-  var desk = entry_desk("K1 lane 1, K2 lane 1, K3 paint", lanes: 2, depth: 2)
+  var desk = Desk(Setup { lanes: 2, depth: 2 }, "K1 lane 1, K2 lane 1, K3 paint")
   expect desk.entry_line() == "ENTER LANE 2: 3 (K3)"
   desk.scan("K1 line")
   expect desk.release_line() == "RELEASE LANE 1: 2 (K2)"
@@ -808,14 +717,14 @@ test "a scan that's ignored leaves a body its kept lane" {
 }
 
 test "a lane that only WAIT has named isn't kept" {
-  var desk = entry_desk("K1 lane 1, K2 lane 1, K5 lane 2, K3 paint", lanes: 2, depth: 2)
+  var desk = Desk(Setup { lanes: 2, depth: 2 }, "K1 lane 1, K2 lane 1, K5 lane 2, K3 paint")
   expect desk.entry_line() == "WAIT with 3 (K3): lane 2 would lose slot 3"
   desk.scan("K1 line, K5 out")
   expect desk.entry_line() == "ENTER LANE 1: 3 (K3)"
 }
 
 test "a kept lane stays in view" {
-  var desk = entry_desk("K1 lane 15, K2 paint", lanes: 20)
+  var desk = Desk(Setup { lanes: 20 }, "K1 lane 15, K2 paint")
   expect desk.entry_line() == "ENTER LANE 15: 2 (K2)"
   desk.scan("K1 line")
   expect desk.release_line() == "The lanes are empty"
@@ -824,7 +733,7 @@ test "a kept lane stays in view" {
 }
 
 test "a kept lane that fills up gives way to another, which is kept in turn" {
-  var desk = entry_desk("K1 lane 3, K4 paint", depth: 2)
+  var desk = Desk(Setup { depth: 2 }, "K1 lane 3, K4 paint")
   expect desk.entry_line() == "ENTER LANE 3: 4 (K4)"
   desk.scan("K2 lane 3")
   expect desk.entry_line() == "ENTER LANE 1: 4 (K4)"
@@ -833,14 +742,14 @@ test "a kept lane that fills up gives way to another, which is kept in turn" {
 }
 
 test "a kept lane gives way rather than lose a slot while the line can run" {
-  var desk = entry_desk("K1 lane 3, K2 paint")
+  var desk = Desk(usual, "K1 lane 3, K2 paint")
   expect desk.entry_line() == "ENTER LANE 3: 2 (K2)"
   desk.scan("K3 lane 3")
   expect desk.entry_line() == "ENTER LANE 1: 2 (K2)"
 }
 
 test "a kept lane outlasts a WAIT" {
-  var desk = entry_desk("K1 lane 2, K4 paint", lanes: 2, depth: 2)
+  var desk = Desk(Setup { lanes: 2, depth: 2 }, "K1 lane 2, K4 paint")
   expect desk.entry_line() == "ENTER LANE 2: 4 (K4)"
   (scans, reason) = each(
     ("K2 lane 2, K3 lane 1, K5 lane 1", "every lane is full"),
@@ -854,7 +763,7 @@ test "a kept lane outlasts a WAIT" {
 }
 
 test "while the line is held, a kept lane gives way to one that loses nothing, which is kept" {
-  var desk = entry_desk("K1 repair, K2 lane 1, K3 paint")
+  var desk = Desk(usual, "K1 repair, K2 lane 1, K3 paint")
   expect desk.release_line() == "HOLD for 1 (K1), in repair"
   expect desk.entry_line() == "ENTER LANE 1: 3 (K3)"
   desk.scan("K5 lane 1")
@@ -864,7 +773,8 @@ test "while the line is held, a kept lane gives way to one that loses nothing, w
 }
 
 test "while the line is held, a kept lane only stays at a loss if every lane would lose a slot" {
-  var desk = entry_desk("K1 repair, K3 lane 1, K4 lane 2, K2 paint", lanes: 3, depth: each(2, 3))
+  var desk =
+    Desk(Setup { lanes: 3, depth: each(2, 3) }, "K1 repair, K3 lane 1, K4 lane 2, K2 paint")
   expect desk.entry_line() == "ENTER LANE 1: 2 (K2), which loses slot 2"
   if desk.app.plant.depth == 3 { desk.scan("K5 lane 1") }
   expect desk.entry_line() == "ENTER LANE 1: 2 (K2), which loses slot 2"
@@ -881,14 +791,11 @@ test "a canceled body is kept out, whatever lane it had" {
 
 // K2 is acknowledged and chosen, in a plan of thirty cars.
 fn desk_on_k2() -> Desk {
-  var desk = desk_with_lanes(4, 6, car_count: 30)
-  desk.scan("K1 line, K3 line")
+  var desk = Desk(Setup { plan: numbered_plan(30) }, "K1 line, K3 line")
   desk.decide("K2 skip")
   expect desk.highlighted().contains("K2 ")
   desk
 }
-
-fn Desk.highlighted(edit self) -> Text { ui.highlighted_text(@frame()) }
 
 test "a chosen car that's pushed out of view gives way to the first row, and the keys wait" {
   var desk = desk_on_k2()
@@ -921,8 +828,7 @@ test "a list that has been scrolled down stays with its car" {
 
 test "a resize keeps the first row in view, and the chosen car too if it still fits" {
   (row, screen_rows) = (each(0..8), each(9..26))
-  var desk = desk_with_lanes(4, 6, car_count: 30)
-  desk.scan("K20 line")
+  var desk = Desk(Setup { plan: numbered_plan(30) }, "K20 line")
   _ = desk.press(down.repeat(row))
   desk.session.resize((80, screen_rows))
   in_view = cars_in_rows(desk.text())
@@ -968,7 +874,7 @@ test "only scrolling takes the list's top out of view, and keys only act on a ca
 ) {
   (home, end, page_down, wheel_on_list) = ("\x1b[H", "\x1b[F", "\x1b[6~", "\x1b[<65;20;20M")
   scrolling = [up, down, down, down.repeat(3), home, end, page_down, wheel_on_list]
-  var rng = random.new(seed), desk = desk_with_lanes(4, 6, car_count: 40)
+  var rng = random.new(seed), desk = Desk(Setup { plan: numbered_plan(40) })
   desk.scan("K6 line, K40 repair")
   var has_scrolled = false, wait = 0s
   for _ in 0..40 {
@@ -1023,13 +929,8 @@ fn Desk.scan_dated(edit self, scans: [(Str, Int)]) {
   @app.read_scans(@scans)
 }
 
-fn Desk.restart(edit self) {
-  self = Desk { app: App.new(@app.plan, @app.plant), scans: @scans, now: @now }
-  @app.read_scans(@scans)
-}
-
 test "adding a missed line scan after a skipped car's doesn't bring the next slot forward" {
-  var desk = desk_with_lanes(4, 6, car_count: 9)
+  var desk = Desk(usual)
   desk.scan_dated([("K3 lane 2", 300), ("K4 paint", 150), ("K1 line", 130), ("K5 lane 1", 20)])
   desk.scan_dated([("K2 line", 10)])
   expect desk.text().contains("Next slot 0:50")
@@ -1040,7 +941,7 @@ test "adding a missed line scan after a skipped car's doesn't bring the next slo
 }
 
 test "a line scan from the future only stops the countdowns until the next slot's build" {
-  var desk = desk_with_lanes(4, 6, car_count: 9)
+  var desk = Desk(usual)
   desk.scan_dated([("K1 line", -3600)])
   desk.now += 30s
   expect desk.text().contains("Next slot 1:00")
@@ -1067,7 +968,7 @@ fn slow_next_slot(builds: [(Int, Moment)], now: Moment) -> Duration {
 test "the next car is due a takt after the latest build, whatever the order of the lines" (
   seed: u64,
 ) {
-  var rng = random.new(seed), desk = Desk {}, builds = List<(Int, Moment)>()
+  var rng = random.new(seed), desk = Desk(small), builds = List<(Int, Moment)>()
   var cars = List.filled_by(11, at => at + 1)
   rng.shuffle(edit cars)
   for car in cars.sorted_by(car => car / 3) {
@@ -1100,7 +1001,7 @@ fn Desk.expect_k1_before_k2(edit self) {
 
 test "a scan that's sent again after the log was emptied doesn't reverse a lane" {
   (k1, k2) = (dated("K1 lane 1", each(30s, 20s)), dated("K2 lane 1", 20s))
-  var desk = desk_with_lanes(4, 6, car_count: 9)
+  var desk = Desk(usual)
   _ = desk.save_log([k1, k2])
   _ = desk.save_log([])
   _ = desk.save_log([dated("K3 lane 2")])
@@ -1111,7 +1012,7 @@ test "a scan that's sent again after the log was emptied doesn't reverse a lane"
 test "sorting the log and dropping a repeat doesn't reverse a lane" {
   painted: List<Text> = [dated("K1 paint", 60s), dated("K2 paint", 50s)]
   (k1, k2, k3) = (dated("K1 lane 1", 40s), dated("K2 lane 1", 30s), dated("K3 paint", 45s))
-  var desk = desk_with_lanes(4, 6, car_count: 9)
+  var desk = Desk(usual)
   _ = desk.save_log(painted + [k1, k2, k2, k3])
   _ = desk.save_log(painted + [k3, k1, k2])
   desk.expect_k1_before_k2()
@@ -1119,7 +1020,7 @@ test "sorting the log and dropping a repeat doesn't reverse a lane" {
 
 test "moving a line while another is missing doesn't reverse a lane" {
   (k1, k2, k3) = (dated("K1 lane 1"), dated("K2 lane 1"), dated("K3 lane 2"))
-  var desk = desk_with_lanes(4, 6, car_count: 9)
+  var desk = Desk(usual)
   _ = desk.save_log([k1, k2, k3])
   _ = desk.save_log([k1, k3])
   _ = desk.save_log([k3, k1])
@@ -1129,7 +1030,7 @@ test "moving a line while another is missing doesn't reverse a lane" {
 test "two scans with one time that are sent again while a line is missing don't reverse a lane" {
   batch: List<Text> = [dated("K1 paint"), dated("K1 lane 1")]
   lines = batch + [dated("K2 lane 1")]
-  var desk = desk_with_lanes(4, 6, car_count: 9)
+  var desk = Desk(usual)
   _ = desk.save_log([dated("K3 lane 2")] + lines)
   _ = desk.save_log(lines)
   _ = desk.save_log(lines + batch)
@@ -1140,7 +1041,7 @@ test "two scans with one time that are sent again while a line is missing don't 
 
 test "a line that's moved counts where it stands once none is missing" {
   (k1, k2, k3) = (dated("K1 lane 1"), dated("K2 lane 1"), dated("K3 lane 2"))
-  var desk = desk_with_lanes(4, 6, car_count: 9)
+  var desk = Desk(usual)
   _ = desk.save_log([k2, k1, k3])
   if each(false, true) { _ = desk.save_log([k1, k2]) }
   text = desk.save_log([k1, k2, k3])
