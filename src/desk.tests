@@ -34,9 +34,9 @@ pub data Desk {
   app: App,
   session: ui.Session,
   screen: Screen = Screen {},
-  // What the two logs hold.
-  scans: Text = "",
-  decisions: Text = "",
+  // The lines of the two logs, each with its line break.
+  scans: List<Text> = [],
+  decisions: List<Text> = [],
   now: Moment = start,
 }
 
@@ -52,20 +52,33 @@ pub fn Desk.new(setup: Setup, scans: Str = "") -> Desk {
 // Only the logs and the clock outlast a restart.
 pub fn Desk.restart(edit self) {
   self = Desk { ..Desk(@setup), scans: @scans, decisions: @decisions, now: @now }
-  @app.read_scans(@scans)
-  @app.read_decisions(@decisions)
+  @read_logs()
 }
 
-// Takes scans such as "K1 paint, K1 lane 2".
-pub fn Desk.scan(edit self, scans: Str) {
-  for scan in scans.split(',') { @scans.add("{time.format(@now)} {scan}\n") }
-  @app.read_scans(@scans)
+// Adds scans such as "K1 paint, K1 lane 2" to scans.log, dated `age` ago.
+pub fn Desk.scan(edit self, scans: Str, age: Duration = 0s) {
+  for scan in scans.split(',') { @scans.push(log_line(@now - age, scan)) }
+  @read_logs()
+}
+
+// Saves scans.log with these lines, as an editor would, once the screen has shown the old ones.
+pub fn Desk.rewrite_log(edit self, take lines: List<Text>) {
+  _ = @frame()
+  @scans = lines
+  @read_logs()
 }
 
 // Adds a decision such as "K1 cancel" to decisions.log, as another planner would.
 pub fn Desk.decide(edit self, decision: Str) {
-  @decisions.add("{time.format(@now)} {decision}\n")
-  @app.read_decisions(@decisions)
+  @decisions.push(log_line(@now, decision))
+  @read_logs()
+}
+
+pub fn log_line(date: Moment, event: Str) -> Text { "{time.format(date)} {event.trim()}\n" }
+
+fn Desk.read_logs(edit self) {
+  @app.read_scans(@scans.join(""))
+  @app.read_decisions(@decisions.join(""))
 }
 
 // Returns the screen after the keys, as `Desk.text` does.

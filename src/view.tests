@@ -1,7 +1,6 @@
 import random
 import tasks
-import time
-import ./desk { Desk, Setup, down, left, right, small, up, usual }
+import ./desk { Desk, Setup, down, left, log_line, right, small, up, usual }
 import ./helpers { numbered_plan, start }
 
 test "the lanes are drawn front first, with their free places" {
@@ -20,13 +19,13 @@ test "a lane with too many bodies shows them all" {
 
 test "nothing is forgotten when the scans are cut short" {
   var desk = Desk(small, "K2 line")
-  desk.app.read_scans("")
+  desk.rewrite_log([])
   expect desk.text().contains("A log was rewritten") and desk.app.floor.skipped() == [0]
 }
 
 test "a scan that's corrected in the log keeps its place in the lane" {
   var desk = Desk(small, "K2 lnae 1, K1 lane 1")
-  desk.app.read_scans(desk.scans.replace("lnae", "lane"))
+  desk.rewrite_log(desk.scans.map(line => line.replace("lnae", "lane")))
   expect desk.app.floor.lanes[0] == [1, 0]
   expect desk.text().contains("RELEASE LANE 1: 2 (K2)")
 }
@@ -62,9 +61,7 @@ test "a missing body's countdown runs until its gap is lost" {
 
 test "adding a missed line scan doesn't lose a gap" {
   var desk = Desk(small, "K2 line, K3 lane 1, K4 repair, K5 lane 1")
-  desk.now = start - 60s
-  desk.scan("K1 line")
-  desk.now = start
+  desk.scan("K1 line", age: 60s)
   expect desk.text().contains("4 K4 in repair 2:00 can be repaired")
 }
 
@@ -437,7 +434,7 @@ test "the warning names the first scan that counted and is more than a minute ah
   for number in 1..=12 {
     desk.now = times[rng.below(times.size)]
     if rng.below(5) == 0 {
-      desk.scans.add("\n")
+      desk.scans.push("\n")
     } else {
       ignored = desk.app.bad_entries.size
       desk.scan("K{rng.below(4)} {checkpoints[rng.below(checkpoints.size)]}")
@@ -457,7 +454,7 @@ test "the warning names the first scan that counted and is more than a minute ah
 test "the warning follows its scan when the log is rewritten" {
   var desk = Desk(small, "K1 line")
   desk.now -= 1h
-  desk.app.read_scans("{time.format(desk.now)} K2 paint\n{desk.scans}")
+  desk.rewrite_log([log_line(desk.now, "K2 paint"), desk.scans[0]])
   expect desk.text().contains("line 2 is dated in the future")
 }
 
@@ -923,18 +920,15 @@ test "only scrolling takes the list's top out of view, and keys only act on a ca
   }
 }
 
-// Takes scans with their ages in seconds.
-fn Desk.scan_dated(edit self, scans: [(Str, Int)]) {
-  for (scan, age) in scans { @scans.add("{time.format(@now - 1s * age)} {scan}\n") }
-  @app.read_scans(@scans)
-}
-
 test "adding a missed line scan after a skipped car's doesn't bring the next slot forward" {
   var desk = Desk(usual)
-  desk.scan_dated([("K3 lane 2", 300), ("K4 paint", 150), ("K1 line", 130), ("K5 lane 1", 20)])
-  desk.scan_dated([("K2 line", 10)])
+  desk.scan("K3 lane 2", age: 300s)
+  desk.scan("K4 paint", age: 150s)
+  desk.scan("K1 line", age: 130s)
+  desk.scan("K5 lane 1", age: 20s)
+  desk.scan("K2 line", age: 10s)
   expect desk.text().contains("Next slot 0:50")
-  desk.scan_dated([("K3 line", 70)])
+  desk.scan("K3 line", age: 70s)
   if each(false, true) { desk.restart() }
   expect desk.shows_all(["Next slot 0:50", "4 K4 arriving 0:50 can be repaired"])
   expect desk.release_line() == "HOLD for 4 (K4), arriving"
@@ -942,10 +936,10 @@ test "adding a missed line scan after a skipped car's doesn't bring the next slo
 
 test "a line scan from the future only stops the countdowns until the next slot's build" {
   var desk = Desk(usual)
-  desk.scan_dated([("K1 line", -3600)])
+  desk.scan("K1 line", age: -1h)
   desk.now += 30s
   expect desk.text().contains("Next slot 1:00")
-  desk.scan_dated([("K2 line", 10)])
+  desk.scan("K2 line", age: 10s)
   if each(false, true) { desk.restart() }
   expect desk.text().contains("Next slot 0:50")
 }
@@ -972,9 +966,9 @@ test "the next car is due a takt after the latest build, whatever the order of t
   var cars = List.filled_by(11, at => at + 1)
   rng.shuffle(edit cars)
   for car in cars.sorted_by(car => car / 3) {
-    age = 10 * (rng.below(20) - 4)
-    desk.scan_dated([("K{car} line", age)])
-    builds.push((car, desk.now - 1s * age))
+    age = 10s * (rng.below(20) - 4)
+    desk.scan("K{car} line", age)
+    builds.push((car, desk.now - age))
 
     // The monitor's own clock may be set back too.
     for _ in 0..3 {
@@ -985,65 +979,58 @@ test "the next car is due a takt after the latest build, whatever the order of t
   }
 }
 
-// Returns the screen after scans.log has been saved with these lines.
-fn Desk.save_log(edit self, lines: [Text]) -> Text {
-  @scans = lines.map(line => "{line}\n").join("")
-  @app.read_scans(@scans)
-  @text()
-}
-
-fn dated(scan: Str, age: Duration = 0s) -> Text { "{time.format(start - age)} {scan}" }
-
-fn Desk.expect_k1_before_k2(edit self) {
-  expect @release_line() == "RELEASE LANE 1: 1 (K1)"
-  expect @shows_all(["Lane 1 │ 1 2 ·", "Gaps: 0", "A log was rewritten"])
+fn expect_k1_before_k2(edit desk: Desk) {
+  expect desk.release_line() == "RELEASE LANE 1: 1 (K1)"
+  expect desk.shows_all(["Lane 1 │ 1 2 ·", "Gaps: 0", "A log was rewritten"])
 }
 
 test "a scan that's sent again after the log was emptied doesn't reverse a lane" {
-  (k1, k2) = (dated("K1 lane 1", each(30s, 20s)), dated("K2 lane 1", 20s))
+  k1_age = each(30s, 20s)
   var desk = Desk(usual)
-  _ = desk.save_log([k1, k2])
-  _ = desk.save_log([])
-  _ = desk.save_log([dated("K3 lane 2")])
-  _ = desk.save_log([dated("K3 lane 2"), k1])
-  desk.expect_k1_before_k2()
+  desk.scan("K1 lane 1", k1_age)
+  desk.scan("K2 lane 1", age: 20s)
+  desk.rewrite_log([])
+  desk.scan("K3 lane 2")
+  desk.scan("K1 lane 1", k1_age)
+  expect_k1_before_k2(edit desk)
 }
 
 test "sorting the log and dropping a repeat doesn't reverse a lane" {
-  painted: List<Text> = [dated("K1 paint", 60s), dated("K2 paint", 50s)]
-  (k1, k2, k3) = (dated("K1 lane 1", 40s), dated("K2 lane 1", 30s), dated("K3 paint", 45s))
   var desk = Desk(usual)
-  _ = desk.save_log(painted + [k1, k2, k2, k3])
-  _ = desk.save_log(painted + [k3, k1, k2])
-  desk.expect_k1_before_k2()
+  desk.scan("K1 paint", age: 60s)
+  desk.scan("K2 paint", age: 50s)
+  desk.scan("K1 lane 1", age: 40s)
+  desk.scan("K2 lane 1, K2 lane 1", age: 30s)
+  desk.scan("K3 paint", age: 45s)
+  var sorted = desk.scans.sorted()
+  sorted.dedup()
+  desk.rewrite_log(sorted)
+  expect_k1_before_k2(edit desk)
 }
 
 test "moving a line while another is missing doesn't reverse a lane" {
-  (k1, k2, k3) = (dated("K1 lane 1"), dated("K2 lane 1"), dated("K3 lane 2"))
-  var desk = Desk(usual)
-  _ = desk.save_log([k1, k2, k3])
-  _ = desk.save_log([k1, k3])
-  _ = desk.save_log([k3, k1])
-  desk.expect_k1_before_k2()
+  var desk = Desk(usual, "K1 lane 1, K2 lane 1, K3 lane 2")
+  (k1, k3) = (desk.scans[0], desk.scans[2])
+  desk.rewrite_log([k1, k3])
+  desk.rewrite_log([k3, k1])
+  expect_k1_before_k2(edit desk)
 }
 
 test "two scans with one time that are sent again while a line is missing don't reverse a lane" {
-  batch: List<Text> = [dated("K1 paint"), dated("K1 lane 1")]
-  lines = batch + [dated("K2 lane 1")]
-  var desk = Desk(usual)
-  _ = desk.save_log([dated("K3 lane 2")] + lines)
-  _ = desk.save_log(lines)
-  _ = desk.save_log(lines + batch)
-  desk.expect_k1_before_k2()
+  batch = "K1 paint, K1 lane 1"
+  var desk = Desk(usual, "K3 lane 2, {batch}, K2 lane 1")
+  desk.rewrite_log(desk.scans[1..])
+  desk.scan(batch)
+  expect_k1_before_k2(edit desk)
   expect desk.app.bad_entries.map(entry => "{entry.line.number}: {entry.reason}")
     == ["4: it was sent again while a line was missing", "5: it repeats that car's last scan"]
 }
 
 test "a line that's moved counts where it stands once none is missing" {
-  (k1, k2, k3) = (dated("K1 lane 1"), dated("K2 lane 1"), dated("K3 lane 2"))
-  var desk = Desk(usual)
-  _ = desk.save_log([k2, k1, k3])
-  if each(false, true) { _ = desk.save_log([k1, k2]) }
-  text = desk.save_log([k1, k2, k3])
+  var desk = Desk(usual, "K2 lane 1, K1 lane 1, K3 lane 2")
+  (k2, k1, k3) = (desk.scans[0], desk.scans[1], desk.scans[2])
+  if each(false, true) { desk.rewrite_log([k1, k2]) }
+  desk.rewrite_log([k1, k2, k3])
+  text = desk.text()
   expect text.contains("Lane 1 │ 1 2 ·") and not text.contains("rewritten")
 }
