@@ -40,8 +40,12 @@ pub fn floor_after(steps: [Step]) -> Floor {
 }
 
 // The car in the first slot is K1, and its parts are S1 and D1.
-pub fn numbered_plan(car_count: Size) -> Plan {
+pub fn numbered_plan_text(car_count: Size) -> Text {
   var text = "car,seats,dashboard\n"
   for number in 1..=car_count { text.add("K{number},S{number},D{number}\n") }
-  Plan.parse(text) catch _ { panic("the plan is valid") }
+  text
+}
+
+pub fn numbered_plan(car_count: Size) -> Plan {
+  Plan.parse(numbered_plan_text(car_count)) catch _ { panic("the plan is valid") }
 }
