@@ -92,6 +92,8 @@ fn notice(station: Str) -> Text {
   read_file("shift/notice-{station}.txt") else panic("it's missing")
 }
 
+// Starting and quitting
+
 test "q quits, and Ctrl-C isn't a success" with scenarios {
   (key, exit_code) = each(("q", 0), ("\x03", 130))
   with_cars(4, () => {
@@ -113,6 +115,8 @@ test "it says why it can't start" with scenarios {
   })
 }
 
+// Following the scans
+
 test "scans are followed as they're written" with scenarios {
   with_cars(4, () => {
     monitor = start_monitor()
@@ -124,6 +128,66 @@ test "scans are followed as they're written" with scenarios {
     expect eventually_shows(monitor, "Built 2 of 4")
   })
 }
+
+test "a repeated lane scan doesn't put the car behind it in front" with scenarios {
+  is_live = each(false, true)
+  with_cars(6, () => {
+    scans = "06:00:00 K2 lane 1, 06:00:30 K1 lane 1, 06:00:00 K2 lane 1, 06:00:40 K2 lane 1"
+    monitor = monitor_after(scans, is_live)
+    expect squeezed_screen(monitor).contains("RELEASE LANE 1: 2 (K2)")
+      and squeezed_screen(monitor).contains("Lane 1 │ 2 1 ·")
+    expect squeezed_screen(monitor).contains("1 K1 in lane 1 0:00 LOST: stuck behind 2")
+    expect squeezed_screen(monitor).contains("Ignored lines: 2")
+  })
+}
+
+test "a late paint scan doesn't take a body out of its lane, but a late line scan builds it"
+    with scenarios {
+  is_live = each(false, true)
+  with_cars(6, () => {
+    monitor = monitor_after("06:03:00 K1 lane 1, 06:03:30 K2 lane 1, 06:00:00 K1 paint", is_live)
+    expect squeezed_screen(monitor).contains("RELEASE LANE 1: 1 (K1)")
+      and squeezed_screen(monitor).contains("Lane 1 │ 1 2 ·")
+    expect squeezed_screen(monitor).contains("Arriving │")
+      and squeezed_screen(monitor).contains("Ignored lines: 1")
+
+    add_scans_slowly("06:02:00 K1 line")
+    for watcher in [monitor, start_monitor()] {
+      expect squeezed_screen(watcher).contains("Built 1 of 6")
+        and squeezed_screen(watcher).contains("RELEASE LANE 1: 2 (K2)")
+      expect squeezed_screen(watcher).contains("Ignored lines: 1")
+    }
+  })
+}
+
+test "a body that's scanned out can rejoin its lane, and an equal time isn't late" with scenarios {
+  is_live = each(false, true)
+  with_cars(6, () => {
+    scans = "06:00:00 K2 lane 1, 06:00:30 K1 lane 1, 06:01:00 K2 out, 06:01:00 K2 lane 1"
+    monitor = monitor_after(scans, is_live)
+    expect squeezed_screen(monitor).contains("Lane 1 │ 1 2 ·")
+      and squeezed_screen(monitor).contains("Ignored lines: 0")
+
+    add_scans_slowly("06:01:00 K2 lane 2")
+    for watcher in [monitor, start_monitor()] {
+      expect squeezed_screen(watcher).contains("Lane 1 │ 1 ·")
+        and squeezed_screen(watcher).contains("Lane 2 │ 2 ·")
+    }
+  })
+}
+
+test "a scan that's dated an hour ahead is warned of, but not one that's 30 seconds ahead"
+    with scenarios {
+  (ahead, warns) = each((1h, true), (30s, false))
+  with_cars(6, () => {
+    add_scans("K1 line", ahead)
+    monitor = start_monitor()
+    expect squeezed_screen(monitor).contains("Built 1 of 6")
+    expect squeezed_screen(monitor).contains("scans.log line 1 is dated in the future") == warns
+  })
+}
+
+// The advice
 
 test "a hold ends when its time runs out, with no new scan or key" with scenarios {
   with_cars(4, () => {
@@ -148,6 +212,157 @@ test "a hold ends even if the slots before it are lost" with scenarios {
     expect raw_screen(monitor).contains("RELEASE LANE 1: 4 (K4), which skips 2 lost slots")
   })
 }
+
+test "a body waits while every lane is full, and is kept out once it's canceled" with scenarios {
+  with_cars(4, () => {
+    add_scans("K2 lane 1, K3 lane 2, K1 paint")
+    first = start_monitor("--lanes 2 --depth 1")
+    expect eventually_shows(first, "WAIT with 1 (K1): every lane is full")
+    first.type_text("cy")
+    expect eventually_shows(first, "KEEP OUT 1 (K1): canceled")
+    first.type_text("q")
+    expect first.wait_for_exit(1s) == 0
+
+    second = start_monitor("--lanes 2 --depth 1")
+    expect eventually_shows(second, "KEEP OUT 1 (K1): canceled")
+    add_scans("K1 out")
+    expect eventually_shows(second, "Nothing is arriving")
+  })
+}
+
+test "a lane is kept until a restart, so two monitors may name different ones" with scenarios {
+  with_cars(4, () => {
+    add_scans("K1 lane 3, K2 paint")
+    first = start_monitor()
+    expect eventually_shows(first, "ENTER LANE 3: 2 (K2)")
+    add_scans("K1 line")
+    expect eventually_shows(first, "The lanes are empty")
+
+    second = start_monitor()
+    expect eventually_shows(second, "ENTER LANE 1: 2 (K2)")
+    scenarios.wait(2s)
+    expect raw_screen(first).contains("ENTER LANE 3: 2 (K2)")
+    expect read_file("shift/decisions.log") is none
+  })
+}
+
+// Between reading the two logs, the monitor would have named lane 3.
+test "a lane that the screen never showed isn't kept" with scenarios {
+  is_running = each(false, true)
+  with_cars(4, () => {
+    running = if is_running { start_monitor() } else { none }
+    add_decision("K1 cancel")
+    add_scans("K1 lane 3, K2 paint")
+    expect eventually_shows(running else start_monitor(), "ENTER LANE 1: 2 (K2)")
+  })
+}
+
+// The chosen car, and questions about it
+
+test "a key that was meant for a car that has just been built doesn't decide on the next"
+    with scenarios {
+  with_cars(6, () => {
+    monitor = monitor_after("06:00:00 K3 line")
+    add_scans_slowly("06:01:00 K1 line")
+    expect squeezed_screen(monitor).contains("skipped: 1")
+    scenarios.wait(500ms)
+    monitor.type_text("a")
+    scenarios.wait(3s)
+    expect saved_decisions().is_empty()
+      and squeezed_screen(monitor).contains("The list has changed")
+
+    monitor.type_text("a")
+    expect eventually_shows(monitor, "Acknowledged that 2 (K2)")
+      and saved_decisions() == ["K2 skip"]
+  })
+}
+
+test "there's no wait after the planner's own decision, even if the disk fails to sync it"
+    with scenarios {
+  sync_fails = each(false, true)
+  with_cars(6, () => {
+    monitor = monitor_after("06:00:00 K3 line")
+    if sync_fails {
+      scenarios.main_host().edit_disk(disk => disk.syncs_before_failure = 1)
+    }
+
+    monitor.type_text("cy")
+    scenarios.wait(500ms)
+    scenarios.main_host().edit_disk(disk => disk.syncs_before_failure = none)
+    monitor.type_text("a")
+    expect eventually_shows(monitor, "Acknowledged that 2 (K2)")
+    expect saved_decisions() == ["K1 cancel", "K2 skip"]
+  })
+}
+
+test "a monitor that nobody touches keeps new skips and gaps in view" with scenarios {
+  with_cars(30, () => {
+    for number in 1..=8 { add_decision("K{number} skip") }
+    add_scans("K9 line, K10 repair")
+    (planner, operator) = (start_monitor(), start_monitor())
+    planner.type_text("ay")
+    expect eventually_shows(operator, "Gaps: 0, skipped: 9")
+
+    add_scans_slowly("K12 line, K13 repair, K17 repair, K18 lane 1")
+    expect cars_in_view(operator) == "K11 K13 K14 K15 K16 K17 K1 K2"
+    expect squeezed_screen(operator).contains("K11 not painted SKIPPED, not acknowledged")
+  })
+}
+
+test "a car that's built while the planner is being asked isn't canceled" with scenarios {
+  with_cars(4, () => {
+    add_scans(three_skipped)
+    monitor = start_monitor()
+    monitor.type_text("c")
+    expect eventually_shows(monitor, "Cancel 1 (K1)?")
+    add_scans("06:01:00 K1 line")
+    monitor.type_text("y")
+    expect eventually_shows(monitor, "1 (K1) is already built") and saved_decisions().is_empty()
+  })
+}
+
+test "a question closes when its car's gap does, and y then saves nothing" with scenarios {
+  key = each("a", "c")
+  with_cars(6, () => {
+    monitor = monitor_after("06:00:00 K1 line, 06:00:00 K2 repair, 06:00:00 K3 lane 1")
+    monitor.type_text(key)
+    expect eventually_shows(monitor, "2 (K2)?")
+    add_scans_slowly("06:00:30 K2 lane 2")
+    expect not squeezed_screen(monitor).contains("2 (K2)?")
+      and squeezed_screen(monitor).contains("2 (K2) no longer has a gap")
+
+    monitor.type_text("y")
+    scenarios.wait(1s)
+    expect saved_decisions().is_empty()
+      and squeezed_screen(monitor).contains("RELEASE LANE 2: 2 (K2) Nothing is")
+  })
+}
+
+test "a question closes when another planner cancels its car" with scenarios {
+  with_cars(6, () => {
+    (first, second) = (monitor_after("06:00:00 K3 line"), start_monitor())
+    first.type_text("c")
+    expect eventually_shows(first, "Cancel 1 (K1)?")
+    second.type_text("cy")
+    expect eventually_shows(first, "1 (K1) is already canceled")
+    first.type_text("ya")
+    expect eventually_shows(first, "The list has changed") and saved_decisions() == ["K1 cancel"]
+  })
+}
+
+test "y saves nothing if the gap has closed since the logs were last read" with scenarios {
+  with_cars(4, () => {
+    add_scans("K1 repair, K2 repair")
+    monitor = start_monitor()
+    monitor.type_text("a")
+    expect eventually_shows(monitor, "Skip 1 (K1)?")
+    add_scans("K1 lane 1")
+    monitor.type_text("ycy")
+    expect eventually_shows(monitor, "The list has changed") and saved_decisions().is_empty()
+  })
+}
+
+// Saving decisions and notices
 
 test "skips and decisions outlast a power loss" with scenarios {
   with_cars(4, () => {
@@ -222,18 +437,6 @@ test "wherever a save fails, the screen says whether the decision is in the log"
   })
 }
 
-test "a car that's built while the planner is being asked isn't canceled" with scenarios {
-  with_cars(4, () => {
-    add_scans(three_skipped)
-    monitor = start_monitor()
-    monitor.type_text("c")
-    expect eventually_shows(monitor, "Cancel 1 (K1)?")
-    add_scans("06:01:00 K1 line")
-    monitor.type_text("y")
-    expect eventually_shows(monitor, "1 (K1) is already built") and saved_decisions().is_empty()
-  })
-}
-
 test "s saves a notice for each station, and the help says when there's news for them"
     with scenarios {
   with_cars(4, () => {
@@ -253,6 +456,8 @@ test "s saves a notice for each station, and the help says when there's news for
     expect notice("seats").contains("car K1")
   })
 }
+
+// Logs that can't be read
 
 test "logs that can't be read are reported, and nothing is saved from them" with scenarios {
   with_cars(4, () => {
@@ -294,198 +499,5 @@ test "whichever log can't be read, and why, nothing is saved until it's back" wi
     write_file(log, contents)
     expect becomes_true(5s, () => not raw_screen(monitor).contains("Out of date"))
     expect saved_decisions() == ["K3 skip"] and not raw_screen(monitor).contains("rewritten")
-  })
-}
-
-test "a repeated lane scan doesn't put the car behind it in front" with scenarios {
-  is_live = each(false, true)
-  with_cars(6, () => {
-    scans = "06:00:00 K2 lane 1, 06:00:30 K1 lane 1, 06:00:00 K2 lane 1, 06:00:40 K2 lane 1"
-    monitor = monitor_after(scans, is_live)
-    expect squeezed_screen(monitor).contains("RELEASE LANE 1: 2 (K2)")
-      and squeezed_screen(monitor).contains("Lane 1 │ 2 1 ·")
-    expect squeezed_screen(monitor).contains("1 K1 in lane 1 0:00 LOST: stuck behind 2")
-    expect squeezed_screen(monitor).contains("Ignored lines: 2")
-  })
-}
-
-test "a late paint scan doesn't take a body out of its lane, but a late line scan builds it"
-    with scenarios {
-  is_live = each(false, true)
-  with_cars(6, () => {
-    monitor = monitor_after("06:03:00 K1 lane 1, 06:03:30 K2 lane 1, 06:00:00 K1 paint", is_live)
-    expect squeezed_screen(monitor).contains("RELEASE LANE 1: 1 (K1)")
-      and squeezed_screen(monitor).contains("Lane 1 │ 1 2 ·")
-    expect squeezed_screen(monitor).contains("Arriving │")
-      and squeezed_screen(monitor).contains("Ignored lines: 1")
-
-    add_scans_slowly("06:02:00 K1 line")
-    for watcher in [monitor, start_monitor()] {
-      expect squeezed_screen(watcher).contains("Built 1 of 6")
-        and squeezed_screen(watcher).contains("RELEASE LANE 1: 2 (K2)")
-      expect squeezed_screen(watcher).contains("Ignored lines: 1")
-    }
-  })
-}
-
-test "a body that's scanned out can rejoin its lane, and an equal time isn't late" with scenarios {
-  is_live = each(false, true)
-  with_cars(6, () => {
-    scans = "06:00:00 K2 lane 1, 06:00:30 K1 lane 1, 06:01:00 K2 out, 06:01:00 K2 lane 1"
-    monitor = monitor_after(scans, is_live)
-    expect squeezed_screen(monitor).contains("Lane 1 │ 1 2 ·")
-      and squeezed_screen(monitor).contains("Ignored lines: 0")
-
-    add_scans_slowly("06:01:00 K2 lane 2")
-    for watcher in [monitor, start_monitor()] {
-      expect squeezed_screen(watcher).contains("Lane 1 │ 1 ·")
-        and squeezed_screen(watcher).contains("Lane 2 │ 2 ·")
-    }
-  })
-}
-
-test "a key that was meant for a car that has just been built doesn't decide on the next"
-    with scenarios {
-  with_cars(6, () => {
-    monitor = monitor_after("06:00:00 K3 line")
-    add_scans_slowly("06:01:00 K1 line")
-    expect squeezed_screen(monitor).contains("skipped: 1")
-    scenarios.wait(500ms)
-    monitor.type_text("a")
-    scenarios.wait(3s)
-    expect saved_decisions().is_empty()
-      and squeezed_screen(monitor).contains("The list has changed")
-
-    monitor.type_text("a")
-    expect eventually_shows(monitor, "Acknowledged that 2 (K2)")
-      and saved_decisions() == ["K2 skip"]
-  })
-}
-
-test "there's no wait after the planner's own decision, even if the disk fails to sync it"
-    with scenarios {
-  sync_fails = each(false, true)
-  with_cars(6, () => {
-    monitor = monitor_after("06:00:00 K3 line")
-    if sync_fails {
-      scenarios.main_host().edit_disk(disk => disk.syncs_before_failure = 1)
-    }
-
-    monitor.type_text("cy")
-    scenarios.wait(500ms)
-    scenarios.main_host().edit_disk(disk => disk.syncs_before_failure = none)
-    monitor.type_text("a")
-    expect eventually_shows(monitor, "Acknowledged that 2 (K2)")
-    expect saved_decisions() == ["K1 cancel", "K2 skip"]
-  })
-}
-
-test "a question closes when its car's gap does, and y then saves nothing" with scenarios {
-  key = each("a", "c")
-  with_cars(6, () => {
-    monitor = monitor_after("06:00:00 K1 line, 06:00:00 K2 repair, 06:00:00 K3 lane 1")
-    monitor.type_text(key)
-    expect eventually_shows(monitor, "2 (K2)?")
-    add_scans_slowly("06:00:30 K2 lane 2")
-    expect not squeezed_screen(monitor).contains("2 (K2)?")
-      and squeezed_screen(monitor).contains("2 (K2) no longer has a gap")
-
-    monitor.type_text("y")
-    scenarios.wait(1s)
-    expect saved_decisions().is_empty()
-      and squeezed_screen(monitor).contains("RELEASE LANE 2: 2 (K2) Nothing is")
-  })
-}
-
-test "y saves nothing if the gap has closed since the logs were last read" with scenarios {
-  with_cars(4, () => {
-    add_scans("K1 repair, K2 repair")
-    monitor = start_monitor()
-    monitor.type_text("a")
-    expect eventually_shows(monitor, "Skip 1 (K1)?")
-    add_scans("K1 lane 1")
-    monitor.type_text("ycy")
-    expect eventually_shows(monitor, "The list has changed") and saved_decisions().is_empty()
-  })
-}
-
-test "a question closes when another planner cancels its car" with scenarios {
-  with_cars(6, () => {
-    (first, second) = (monitor_after("06:00:00 K3 line"), start_monitor())
-    first.type_text("c")
-    expect eventually_shows(first, "Cancel 1 (K1)?")
-    second.type_text("cy")
-    expect eventually_shows(first, "1 (K1) is already canceled")
-    first.type_text("ya")
-    expect eventually_shows(first, "The list has changed") and saved_decisions() == ["K1 cancel"]
-  })
-}
-
-test "a scan that's dated an hour ahead is warned of, but not one that's 30 seconds ahead"
-    with scenarios {
-  (ahead, warns) = each((1h, true), (30s, false))
-  with_cars(6, () => {
-    add_scans("K1 line", ahead)
-    monitor = start_monitor()
-    expect squeezed_screen(monitor).contains("Built 1 of 6")
-    expect squeezed_screen(monitor).contains("scans.log line 1 is dated in the future") == warns
-  })
-}
-
-test "a body waits while every lane is full, and is kept out once it's canceled" with scenarios {
-  with_cars(4, () => {
-    add_scans("K2 lane 1, K3 lane 2, K1 paint")
-    first = start_monitor("--lanes 2 --depth 1")
-    expect eventually_shows(first, "WAIT with 1 (K1): every lane is full")
-    first.type_text("cy")
-    expect eventually_shows(first, "KEEP OUT 1 (K1): canceled")
-    first.type_text("q")
-    expect first.wait_for_exit(1s) == 0
-
-    second = start_monitor("--lanes 2 --depth 1")
-    expect eventually_shows(second, "KEEP OUT 1 (K1): canceled")
-    add_scans("K1 out")
-    expect eventually_shows(second, "Nothing is arriving")
-  })
-}
-
-test "a lane is kept until a restart, so two monitors may name different ones" with scenarios {
-  with_cars(4, () => {
-    add_scans("K1 lane 3, K2 paint")
-    first = start_monitor()
-    expect eventually_shows(first, "ENTER LANE 3: 2 (K2)")
-    add_scans("K1 line")
-    expect eventually_shows(first, "The lanes are empty")
-
-    second = start_monitor()
-    expect eventually_shows(second, "ENTER LANE 1: 2 (K2)")
-    scenarios.wait(2s)
-    expect raw_screen(first).contains("ENTER LANE 3: 2 (K2)")
-    expect read_file("shift/decisions.log") is none
-  })
-}
-
-// Between reading the two logs, the monitor would have named lane 3.
-test "a lane that the screen never showed isn't kept" with scenarios {
-  is_running = each(false, true)
-  with_cars(4, () => {
-    running = if is_running { start_monitor() } else { none }
-    add_decision("K1 cancel")
-    add_scans("K1 lane 3, K2 paint")
-    expect eventually_shows(running else start_monitor(), "ENTER LANE 1: 2 (K2)")
-  })
-}
-
-test "a monitor that nobody touches keeps new skips and gaps in view" with scenarios {
-  with_cars(30, () => {
-    for number in 1..=8 { add_decision("K{number} skip") }
-    add_scans("K9 line, K10 repair")
-    (planner, operator) = (start_monitor(), start_monitor())
-    planner.type_text("ay")
-    expect eventually_shows(operator, "Gaps: 0, skipped: 9")
-
-    add_scans_slowly("K12 line, K13 repair, K17 repair, K18 lane 1")
-    expect cars_in_view(operator) == "K11 K13 K14 K15 K16 K17 K1 K2"
-    expect squeezed_screen(operator).contains("K11 not painted SKIPPED, not acknowledged")
   })
 }
