@@ -76,7 +76,7 @@ pub fn Desk.decide(edit self, decision: Str) {
 
 pub fn log_line(date: Moment, event: Str) -> Text { "{time.format(date)} {event.trim()}\n" }
 
-fn Desk.read_logs(edit self) {
+pub fn Desk.read_logs(edit self) {
   @app.read_scans(@scans.join(""))
   @app.read_decisions(@decisions.join(""))
 }

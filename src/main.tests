@@ -115,6 +115,23 @@ test "it says why it can't start" with scenarios {
   })
 }
 
+test "an option that's out of range is refused by name" with scenarios {
+  (option, value) = each(("--lanes", "0"), ("--depth", "1001"), ("--takt", "0s"))
+  with_cars(9, () => {
+    refused = run_command("shift {option} {value}")
+    expect refused.exit_code == 2 and refused.stderr.lines()[0].contains(option)
+  })
+}
+
+test "the largest plant has its last lane in view when that's the one to release" with scenarios {
+  with_cars(9, () => {
+    add_scans("K1 lane 1000")
+    monitor = start_monitor("--lanes 1000 --depth 1000 --travel 0s")
+    expect eventually_shows(monitor, "RELEASE LANE 1000: 1 (K1)")
+    expect raw_screen(monitor).contains("◀ Lane 1000")
+  })
+}
+
 // Following the scans
 
 test "scans are followed as they're written" with scenarios {
@@ -363,6 +380,47 @@ test "y saves nothing if the gap has closed since the logs were last read" with 
 }
 
 // Saving decisions and notices
+
+test "Esc closes a question, and a skip is acknowledged once, with a message that goes"
+    with scenarios {
+  with_cars(9, () => {
+    monitor = monitor_after("K2 line")
+    monitor.type_text("c")
+    expect eventually_shows(monitor, "Cancel 1 (K1)?")
+    monitor.type_text("\x1b")
+    expect becomes_true(5s, () => not raw_screen(monitor).contains("Cancel 1 (K1)?"))
+    monitor.type_text("y")
+    scenarios.wait(1s)
+    expect saved_decisions().is_empty()
+
+    message = "Acknowledged that 1 (K1) is skipped."
+    monitor.type_text("a")
+    expect eventually_shows(monitor, message)
+    scenarios.wait(3s)
+    expect raw_screen(monitor).contains(message)
+    scenarios.wait(3s)
+    expect not raw_screen(monitor).contains(message)
+
+    monitor.type_text("a")
+    scenarios.wait(1s)
+    expect saved_decisions() == ["K1 skip"]
+  })
+}
+
+test "a decision that's gone from its log stands until a restart" with scenarios {
+  with_cars(9, () => {
+    first = monitor_after("K3 line")
+    first.type_text("cy")
+    expect eventually_shows(first, "Canceled 1 (K1).")
+    write_file("shift/decisions.log", "")
+    expect eventually_shows(first, "A log was rewritten")
+    expect raw_screen(first).contains("skipped: 1")
+
+    restarted = squeezed_screen(start_monitor())
+    expect restarted.contains("skipped: 2") and not restarted.contains("rewritten")
+    expect restarted.contains("1 K1 not painted SKIPPED, not acknowledged")
+  })
+}
 
 test "skips and decisions outlast a power loss" with scenarios {
   with_cars(4, () => {

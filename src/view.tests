@@ -43,11 +43,33 @@ test "the lines that were ignored are listed, with the reason" {
   expect not desk.press(left).contains("scans.log line 2")
 }
 
+test "an ignored line of either log is listed once, with its new number if it's moved" {
+  var desk = Desk(usual, "K2 line, K99 paint")
+  desk.decide("K1 scrap")
+  text = desk.press("{right}{right}")
+  expect text.contains("scans.log line 2: that car isn't in the plan")
+  expect text.contains("decisions.log line 1: it isn't skip or cancel")
+
+  desk.rewrite_log(desk.scans.reversed())
+  expect desk.shows_all(["Ignored lines: 2", "scans.log line 1", "decisions.log line 1"])
+  expect not desk.text().contains("rewritten")
+
+  desk.decisions.insert(0, log_line(desk.now, "K1 skip"))
+  desk.read_logs()
+  expect desk.shows_all(["Ignored lines: 2", "scans.log line 1", "decisions.log line 2"])
+}
+
 test "only the late car is marked as misplaced" {
   var desk = Desk(small, "K1 paint, K2 repair, K3 paint, K4 paint, K5 paint, K2 paint, K6 paint")
   text = desk.text()
   expect text.contains("1 3 4 5 <2 6") and text.contains("Misplaced: 1 of 6")
   expect desk.press(right).contains("2 K2 arriving late")
+}
+
+test "an early car and a late one are marked, and the one painted last is listed first" {
+  var desk = Desk(usual, "K1 paint, K8 paint, K3 paint, K4 paint, K5 paint, K2 paint, K6 paint")
+  expect desk.shows_all(["1 8> 3 4 5 <2 6", "Misplaced: 2 of 7"])
+  expect desk.press(right).contains("2 K2 arriving late\n8 K8 arriving early")
 }
 
 test "a missing body's countdown runs until its gap is lost" {
@@ -129,6 +151,13 @@ test "a short screen still lists the skipped cars" {
   var desk = Desk(small, "K2 line")
   desk.session.resize((80, 12))
   expect desk.text().contains("1 K1 not painted SKIPPED")
+}
+
+test "the painted order is left out on a screen of fewer than 20 rows" {
+  rows = each(19, 20)
+  var desk = Desk(Setup { screen_size: (80, rows) }, "K1 paint")
+  text = desk.text()
+  expect text.contains("Painted order") == (rows == 20) and text.contains("Misplaced: 0 of 1")
 }
 
 test "80 columns show a whole VIN beside the longest outlook" {
@@ -1033,4 +1062,17 @@ test "a line that's moved counts where it stands once none is missing" {
   desk.rewrite_log([k1, k2, k3])
   text = desk.text()
   expect text.contains("Lane 1 │ 1 2 ·") and not text.contains("rewritten")
+}
+
+test "a missed scan counts in its place while a line is missing, and after that's back" {
+  var desk = Desk(usual)
+  desk.scan("K3 lane 2", age: 40s)
+  desk.scan("K2 lane 1", age: 10s)
+  desk.rewrite_log([desk.scans[1]])
+  desk.rewrite_log([log_line(desk.now - 20s, "K1 lane 1"), desk.scans[0]])
+  lanes: List<Text> = ["Lane 1 │ 1 2 ·", "Lane 2 │ 3 ·", "RELEASE LANE 1: 1 (K1)"]
+  expect desk.shows_all(lanes + ["A log was rewritten"])
+
+  desk.scan("K3 lane 2", age: 40s)
+  expect desk.shows_all(lanes + ["Ignored lines: 0"]) and not desk.text().contains("rewritten")
 }
