@@ -8,7 +8,8 @@ import ./helpers { numbered_plan, start }
 import ./logs { Ruling }
 import ./plan { Plan }
 import ./plant { Count, Plant, Travel }
-import ./view { Screen }
+import ./screen { Screen }
+import ./view
 
 pub const up = "\x1b[A"
 pub const down = "\x1b[B"

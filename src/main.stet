@@ -10,7 +10,8 @@ import ./app { App }
 import ./folder
 import ./logs { Ruling }
 import ./plant { Count, Plant, Takt, Travel }
-import ./view { Outcome, Request, Screen }
+import ./screen { Outcome, Request, Screen, unlisted }
+import ./view
 
 // Compares the scans in FOLDER with its plan, and says which holding lane to release.
 data Options {
@@ -90,7 +91,7 @@ fn decide(path: Path, app: App, ruling: Ruling) -> Outcome {
 
   claim if result is :done(_) { folder.save_ruling returned _ }
 
-  if not app.is_listed(ruling.slot) { return view.unlisted(app, ruling.slot) }
+  if not app.is_listed(ruling.slot) { return unlisted(app, ruling.slot) }
 
   car = app.car_name(ruling.slot)
   folder.save_ruling(path, app.plan, ruling, app.now) catch e {

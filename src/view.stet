@@ -4,62 +4,16 @@ import extra/tui { Style }
 import ./app { App }
 import ./banners
 import ./diagram
-import ./gaps
-import ./lists { Cursor }
+import ./lists
 import ./logs { Ruling }
-import ./plan { Slot }
-import ./words
-
-const alarm = Style { color: :red, bold: true }
-
-const message_time = 5s
-
-// For this long after the chosen car has left the list or the view, a key may still be meant for
-// it.
-const time_to_notice = 2s
+import ./screen { Screen, unlisted }
+import ./status
 
 // A shorter screen leaves out the painted order, so that the lists still have room.
 const rows_for_everything = 20
 
 // The tabs and a list's heading.
 const rows_above_list = 2
-
-// What the planner has asked for, which main carries out.
-pub type Request = decide(Ruling) | save_notices
-
-pub type Outcome = done(Text) | failed(Text) | in_doubt(Text)
-
-// Says why nothing can be decided for a car that has left the list.
-pub fn unlisted(app: App, slot: Slot) -> Outcome {
-  car = app.floor.cars[slot]
-  reason = if car.place is :built {
-    "is already built"
-  } else if car.is_canceled {
-    "is already canceled"
-  } else {
-    "no longer has a gap"
-  }
-
-  :failed("Not saved: {app.car_name(slot)} {reason}, so it has left the list.")
-}
-
-// The state of the interface.
-pub data Screen {
-  tab: Size = 0,
-  cursor: Cursor = Cursor {},
-  // Until then, the keys that decide on a car are refused.
-  wait_ends: MonotonicTime = MonotonicTime.distant_past(),
-  misplaced_row: Size = 0,
-  has_tabbed_to_lanes: Bool = false,
-  confirming: Ruling? = none,
-  request: Request? = none,
-  outcome: Outcome? = none,
-  are_notices_current: Bool = true,
-  // Why the logs couldn't be read at the last try.
-  read_failure: Text? = none,
-}
-
-fn Screen.start_wait(edit self) { @wait_ends = Clock.monotonic() + time_to_notice }
 
 // This runs again after every key or timer, so change the state only inside a handler.
 pub fn show(app: App, edit screen: Screen) {
@@ -70,12 +24,12 @@ pub fn show(app: App, edit screen: Screen) {
   })
 
   ui.with_size((_, rows) => {
-    header(app)
+    status.header(app)
     banners.release(app)
     banners.entry(app)
     diagrams_and_lists(app, edit screen, rows)
-    warnings(app, screen)
-    outcome_line(edit screen)
+    status.warnings(app, screen)
+    status.outcome_line(edit screen)
     ui.row(() => {
       ui.key_help()
       ui.spacer()
@@ -131,35 +85,6 @@ fn follow_tab_key(edit screen: Screen, lanes_scroll: Bool) {
     if event is :key(:tab, _) { screen.has_tabbed_to_lanes = not screen.has_tabbed_to_lanes }
     false
   })
-}
-
-fn header(app: App) {
-  built = app.floor.cars.count(car => car.place is :built)
-  ui.row(gap: 2, () => {
-    ui.label("Car Sequence Watch", style: Style { bold: true })
-    ui.label("Built {built} of {app.plan.cars.size}")
-    ui.label(next_slot(app))
-    ui.spacer()
-    ui.label(scan_age(app))
-  })
-}
-
-fn next_slot(app: App) -> Text {
-  if not app.floor.cars.any(car => car.place is not :built and not car.is_canceled) {
-    return "Plan complete"
-  }
-
-  if app.floor.line_at == 0 { return "Line not started" }
-  "Next slot {words.countdown(gaps.next_due(app.floor, app.plant, app.now))}"
-}
-
-fn scan_age(app: App) -> Text {
-  last = app.counted_scans.last()?.scan.time else return "No scans yet"
-  if last > app.now {
-    "Last scan {words.minutes(last - app.now)} ahead"
-  } else {
-    "Last scan {words.minutes(app.now - last)} ago"
-  }
 }
 
 fn tabbed_lists(app: App, edit screen: Screen, room: Size) {
@@ -226,28 +151,4 @@ fn confirm(app: App, edit screen: Screen, ruling: Ruling) {
     if ui.is_pressed(:char('n'), help: "no") or ui.is_pressed(:escape) { screen.confirming = none }
     ui.key_help()
   })
-}
-
-// A failure stays until the next request, so that it isn't missed.
-fn outcome_line(edit screen: Screen) {
-  match screen.outcome {
-    some(:done(text)) => {
-      ui.label(text, style: Style { color: :green })
-      if ui.after(text, message_time) { screen.outcome = none }
-    }
-    some(:failed(text) | :in_doubt(text)) => ui.text(text, style: alarm)
-    none => {}
-  }
-}
-
-fn warnings(app: App, screen: Screen) {
-  if screen.read_failure is some(failure) { ui.label("Out of date: {failure}", style: alarm) }
-  if app.has_log_lost_lines() {
-    ui.label("A log was rewritten. A restart would forget any lines that it lost.", style: alarm)
-  }
-
-  if app.future_scan() is some(scan) {
-    line = "scans.log line {scan.line_number}"
-    ui.label("{line} is dated in the future, so countdowns may stand still.", style: alarm)
-  }
 }

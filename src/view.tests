@@ -1,8 +1,9 @@
 import random
 import tasks
 import ./desk { Desk, Setup, down, left, log_line, right, small, up, usual }
-import ./helpers { numbered_plan, start }
-import ./plan { Plan }
+import ./helpers { numbered_plan }
+import ./plan { Plan, Slot }
+import ./screen { Outcome, Request }
 
 test "the lanes are drawn front first, with their free places" {
   var desk = Desk(small, "K2 line, K4 lane 1, K1 lane 1, K5 paint, K3 paint")
@@ -82,12 +83,6 @@ test "a missing body's countdown runs until its gap is lost" {
   expect text.contains("Next slot 0:15")
 }
 
-test "adding a missed line scan doesn't lose a gap" {
-  var desk = Desk(small, "K2 line, K3 lane 1, K4 repair, K5 lane 1")
-  desk.scan("K1 line", age: 60s)
-  expect desk.text().contains("4 K4 in repair 2:00 can be repaired")
-}
-
 test "a skipped car is listed wherever its body is, until it's built" {
   var desk = Desk(small, "K2 line")
   expect desk.text().contains("1 K1 not painted SKIPPED")
@@ -102,7 +97,7 @@ test "the cursor stays on its car when a row above it goes" {
   _ = desk.press(down)
   desk.scan("K1 line")
   _ = desk.text()
-  expect desk.screen.cursor == Cursor { slot: 1, row: 0 }
+  expect desk.screen.cursor == lists.Cursor { slot: 1, row: 0 }
 }
 
 test "a skipped slot is acknowledged at once, but a gap is only skipped after y" {
@@ -227,21 +222,6 @@ test "a gap that the lanes have lost says why" {
 
   var desk = Desk(small, scans)
   expect desk.text().contains(row)
-}
-
-test "the plan isn't complete while a car is skipped" {
-  var desk = Desk(small)
-  for number in 2..=12 { desk.scan("K{number} line") }
-  desk.decide("K1 skip")
-  expect not desk.text().contains("Plan complete")
-  desk.decide("K1 cancel")
-  expect desk.text().contains("Built 11 of 12 Plan complete")
-}
-
-test "a scan from the future is pointed out, and counts as now" {
-  var desk = Desk(small, "K1 line")
-  desk.now -= 10m
-  expect desk.text().contains("Next slot 1:00 Last scan 10:00 ahead")
 }
 
 // There are few enough cars that every row fits on the screen.
@@ -424,37 +404,6 @@ test "a Tab that didn't reach the lanes doesn't let the advised one out of view"
   desk.session.resize((80, 24))
   expect desk.text().contains("◀ Lane 10")
   expect not desk.press("\t{up}").contains("◀ Lane 10")
-}
-
-test "the warning names the first scan that counted and is more than a minute ahead" (seed: u64) {
-  checkpoints = ["paint", "repair", "lane 1", "lane 3", "line"]
-  times = [0s, 60s, 60001ms, 2m, 3m, 1h].map(offset => start + offset)
-  var rng = random.new(seed), desk = Desk(small), dates = List<(Int, Moment)>()
-  for number in 1..=12 {
-    desk.now = times[rng.below(times.size)]
-    if rng.below(5) == 0 {
-      desk.scans.push("\n")
-    } else {
-      ignored = desk.app.bad_entries.size
-      desk.scan("K{rng.below(4)} {checkpoints[rng.below(checkpoints.size)]}")
-      if desk.app.bad_entries.size == ignored { dates.push((number, desk.now)) }
-    }
-
-    // The monitor's own clock may be set back too.
-    desk.now = times[rng.below(times.size)]
-    if dates.first_where(((_, date)) => date - desk.now > 60s) is some((line, _)) {
-      expect desk.text().contains("scans.log line {line} is dated in the future")
-    } else {
-      expect not desk.text().contains("future")
-    }
-  }
-}
-
-test "the warning follows its scan when the log is rewritten" {
-  var desk = Desk(small, "K1 line")
-  desk.now -= 1h
-  desk.rewrite_log([log_line(desk.now, "K2 paint"), desk.scans[0]])
-  expect desk.text().contains("line 2 is dated in the future")
 }
 
 test "a long lane makes room for the entry mark" {
@@ -694,65 +643,6 @@ test "only scrolling takes the list's top out of view, and keys only act on a ca
       if desk.take_ruling() is some(ruling) { expect ruling.slot == chosen and wait <= 0s }
       _ = desk.press("n")
       desk.screen.outcome = message
-    }
-  }
-}
-
-test "adding a missed line scan after a skipped car's doesn't bring the next slot forward" {
-  var desk = Desk(usual)
-  desk.scan("K3 lane 2", age: 300s)
-  desk.scan("K4 paint", age: 150s)
-  desk.scan("K1 line", age: 130s)
-  desk.scan("K5 lane 1", age: 20s)
-  desk.scan("K2 line", age: 10s)
-  expect desk.text().contains("Next slot 0:50")
-  desk.scan("K3 line", age: 70s)
-  if each(false, true) { desk.restart() }
-  expect desk.shows_all(["Next slot 0:50", "4 K4 arriving 0:50 can be repaired"])
-  expect desk.release_line() == "HOLD for 4 (K4), arriving"
-}
-
-test "a line scan from the future only stops the countdowns until the next slot's build" {
-  var desk = Desk(usual)
-  desk.scan("K1 line", age: -1h)
-  desk.now += 30s
-  expect desk.text().contains("Next slot 1:00")
-  desk.scan("K2 line", age: 10s)
-  if each(false, true) { desk.restart() }
-  expect desk.text().contains("Next slot 0:50")
-}
-
-// Takes each built car and its time, in the order of their lines.
-fn slow_next_slot(builds: [(Int, Moment)], now: Moment) -> Duration {
-  var latest = Moment.epoch(), furthest = 0
-  for at, (car, built) in builds {
-    furthest = max(furthest, car)
-    if built <= now {
-      latest = max(latest, built)
-    } else if not builds[at..].any(((later, _)) => later > furthest) {
-      return 60s
-    }
-  }
-
-  latest + 60s - now
-}
-
-test "the next car is due a takt after the latest build, whatever the order of the lines" (
-  seed: u64,
-) {
-  var rng = random.new(seed), desk = Desk(small), builds = List<(Int, Moment)>()
-  var cars = List.filled_by(11, at => at + 1)
-  rng.shuffle(edit cars)
-  for car in cars.sorted_by(car => car / 3) {
-    age = 10s * (rng.below(20) - 4)
-    desk.scan("K{car} line", age)
-    builds.push((car, desk.now - age))
-
-    // The monitor's own clock may be set back too.
-    for _ in 0..3 {
-      due = words.countdown(slow_next_slot(builds, desk.now))
-      expect desk.text().contains("Next slot {due} ")
-      desk.now += 10s * (rng.below(6) - 2)
     }
   }
 }
