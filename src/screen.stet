@@ -1,8 +1,8 @@
 // The state of the interface, and what passes between it and main.
 import ./app { App }
-import ./lists { Cursor }
 import ./logs { Ruling }
 import ./plan { Slot }
+import ./watch_list { Cursor }
 
 // For this long after the chosen car has left the list or the view, a key may still be meant for
 // it.

@@ -5,9 +5,9 @@ import ./app { App }
 import ./banners
 import ./diagram
 import ./lists
-import ./logs { Ruling }
-import ./screen { Screen, unlisted }
+import ./screen { Screen }
 import ./status
+import ./watch_list
 
 // A shorter screen leaves out the painted order, so that the lists still have room.
 const rows_for_everything = 20
@@ -17,7 +17,7 @@ const rows_above_list = 2
 
 // This runs again after every key or timer, so change the state only inside a handler.
 pub fn show(app: App, edit screen: Screen) {
-  let_go_of_unlisted(app, edit screen)
+  watch_list.let_go_of_unlisted(app, edit screen)
   ui.intercept_keys(event => {
     if event is :key(:up | :down, _) { screen.wait_ends = MonotonicTime.distant_past() }
     false
@@ -40,7 +40,7 @@ pub fn show(app: App, edit screen: Screen) {
   save_help = if screen.are_notices_current { "save notices" } else { "save NEW notices" }
   if ui.is_pressed(:char('s'), help: save_help) { screen.request = :save_notices }
   if ui.is_pressed(:char('q'), help: "quit") { ui.quit() }
-  if screen.confirming is some(ruling) { confirm(app, edit screen, ruling) }
+  if screen.confirming is some(ruling) { watch_list.confirm(app, edit screen, ruling) }
 }
 
 // These share the rows that the advice and the messages leave. The lanes give way, so that a list
@@ -55,19 +55,6 @@ fn diagrams_and_lists(app: App, edit screen: Screen, screen_rows: Size) {
     if shows_painted { diagram.painted_order(app, columns) }
     tabbed_lists(app, edit screen, room: max(room - layout.height(app.floor.lanes.size), 0))
   })
-}
-
-// This needs no handler, since it does nothing the second time.
-fn let_go_of_unlisted(app: App, edit screen: Screen) {
-  if screen.cursor.slot is some(slot) and not app.is_listed(slot) {
-    screen.cursor.slot = none
-    screen.start_wait()
-  }
-
-  if screen.confirming is some(ruling) and not app.is_listed(ruling.slot) {
-    screen.outcome = unlisted(app, ruling.slot)
-    screen.confirming = none
-  }
 }
 
 // The focus alone doesn't tell whether Tab was pressed, since the lanes get it while there's no
@@ -94,61 +81,8 @@ fn tabbed_lists(app: App, edit screen: Screen, room: Size) {
   ignored = "Ignored lines: {app.bad_entries.size}"
   ui.tabs("tabs", [watched, misplaced, ignored], edit screen.tab, takes_focus: false)
   match screen.tab {
-    0 => watch_list(app, edit screen, room)
+    0 => watch_list.show(app, edit screen, room)
     1 => lists.misplaced(app, edit screen.misplaced_row)
     else => lists.bad_entries(app)
   }
-}
-
-// `room` is how many of its rows fit.
-fn watch_list(app: App, edit screen: Screen, room: Size) {
-  if lists.keep_top_in_view(app, edit screen.cursor, room) { screen.start_wait() }
-  lists.watch_list(app, edit screen.cursor, room)
-  if Clock.monotonic() < screen.wait_ends {
-    refuse_decision_keys(edit screen, "The list has changed")
-  } else if room == 0 {
-    refuse_decision_keys(edit screen, "The list is out of view")
-  } else {
-    decision_keys(app, edit screen)
-  }
-}
-
-fn refuse_decision_keys(edit screen: Screen, reason: Str) {
-  if ui.is_pressed(:char('a')) or ui.is_pressed(:char('c')) {
-    screen.outcome = :failed("{reason}, so that key did nothing.")
-  }
-}
-
-// Acknowledging a skip only records what has happened. The others can't be undone, so they ask
-// first.
-fn decision_keys(app: App, edit screen: Screen) {
-  slot = screen.cursor.slot else return
-  skip = Ruling { slot, decision: :skip }
-  if not app.floor.is_skipped(slot) {
-    if ui.is_pressed(:char('a'), help: "skip this slot") { screen.confirming = skip }
-  } else if not app.floor.cars[slot].is_acknowledged {
-    if ui.is_pressed(:char('a'), help: "acknowledge") { screen.request = :decide(skip) }
-  }
-
-  if ui.is_pressed(:char('c'), help: "cancel car") {
-    screen.confirming = Ruling { slot, decision: :cancel }
-  }
-}
-
-fn confirm(app: App, edit screen: Screen, ruling: Ruling) {
-  (title, consequence) = match ruling.decision {
-    :skip => ("Skip", "The line won't wait for it. It stays listed until it's built or canceled.")
-    :cancel => ("Cancel", "It won't be built, and it leaves the list. This can't be undone.")
-  }
-
-  ui.dialog("confirm", "{title} {app.car_name(ruling.slot)}?", () => {
-    ui.text(consequence)
-    if ui.is_pressed(:char('y'), help: "yes") {
-      screen.request = :decide(ruling)
-      screen.confirming = none
-    }
-
-    if ui.is_pressed(:char('n'), help: "no") or ui.is_pressed(:escape) { screen.confirming = none }
-    ui.key_help()
-  })
 }

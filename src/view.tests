@@ -2,7 +2,8 @@ import random
 import tasks
 import ./desk { Desk, Setup, down, left, log_line, right, small, up, usual }
 import ./helpers { numbered_plan }
-import ./plan { Plan, Slot }
+import ./logs { Ruling }
+import ./plan { Slot }
 import ./screen { Outcome, Request }
 
 test "nothing is forgotten when the scans are cut short" {
@@ -47,48 +48,12 @@ test "an ignored line of either log is listed once, with its new number if it's 
   expect desk.shows_all(["Ignored lines: 2", "scans.log line 1", "decisions.log line 2"])
 }
 
-test "a missing body's countdown runs until its gap is lost" {
-  var desk = Desk(small, "K1 line, K2 lane 1, K3 repair, K4 lane 1")
-  expect desk.text().contains("3 K3 in repair 2:00 can be repaired")
-  desk.now += 45s
-  text = desk.text()
-  expect text.contains("3 K3 in repair 1:15 LOST: can't arrive in time")
-  expect text.contains("Next slot 0:15")
-}
-
-test "a skipped car is listed wherever its body is, until it's built" {
-  var desk = Desk(small, "K2 line")
-  expect desk.text().contains("1 K1 not painted SKIPPED")
-  desk.scan("K1 paint, K1 lane 2, K3 line")
-  expect desk.text().contains("1 K1 in lane 2 SKIPPED")
-  desk.scan("K1 line")
-  expect desk.text().contains("Gaps: 0, skipped: 0")
-}
-
 test "the cursor stays on its car when a row above it goes" {
   var desk = Desk(small, "K4 line")
   _ = desk.press(down)
   desk.scan("K1 line")
   _ = desk.text()
-  expect desk.screen.cursor == lists.Cursor { slot: 1, row: 0 }
-}
-
-test "a skipped slot is acknowledged at once, but a gap is only skipped after y" {
-  var desk = Desk(small, "K2 line, K3 repair")
-  _ = desk.press("a")
-  expect desk.screen.request.take() == :decide(Ruling { slot: 0, decision: :skip })
-  expect desk.press("{down}a").contains("Skip 3 (K3)?")
-  expect not desk.press("n").contains("Skip 3") and desk.screen.request is none
-  _ = desk.press("ay")
-  expect desk.screen.request == :decide(Ruling { slot: 2, decision: :skip })
-}
-
-test "y answers for the car that was asked about, even if others have left the list" {
-  var desk = Desk(small, "K4 line")
-  expect desk.press("{down}c").contains("Cancel 2 (K2)?")
-  desk.scan("K1 line")
-  _ = desk.press("y")
-  expect desk.screen.request == :decide(Ruling { slot: 1, decision: :cancel })
+  expect desk.screen.cursor == watch_list.Cursor { slot: 1, row: 0 }
 }
 
 test "the keys wait even if the chosen car left while another list was shown" {
@@ -96,14 +61,6 @@ test "the keys wait even if the chosen car left while another list was shown" {
   _ = desk.press(right)
   desk.scan("K1 line")
   expect desk.press("{left}a").contains("The list has changed") and desk.screen.request is none
-}
-
-test "nothing can be decided while the watch list is hidden or empty" {
-  var desk = Desk(small, "K2 line")
-  _ = desk.press("{right}acy")
-  desk.scan("K1 line")
-  _ = desk.press("{left}acy")
-  expect desk.screen.request is none
 }
 
 test "a short screen still lists the skipped cars" {
@@ -117,14 +74,6 @@ test "the painted order is left out on a screen of fewer than 20 rows" {
   var desk = Desk(Setup { screen_size: (80, rows) }, "K1 paint")
   text = desk.text()
   expect text.contains("Painted order") == (rows == 20) and text.contains("Misplaced: 0 of 1")
-}
-
-test "80 columns show a whole VIN beside the longest outlook" {
-  vin = "WVWZZZ1JZXW0000"
-  var cars = "car,seats,dashboard\n"
-  for number in 1..=12 { cars.add("{vin}{number.zero_pad(2)},S,D\n") }
-  var desk = Desk(Setup { ..small, plan: Plan.parse(cars), lanes: 1 }, "{vin}12 lane 1")
-  expect desk.text().contains("1 {vin}01 not painted 0:00 LOST: every lane has a later car")
 }
 
 test "no scans, keys or screen size break the view, or put the cursor on an unlisted car" (
@@ -175,20 +124,6 @@ test "until Tab is pressed, the arrows choose a car, whatever came before" (move
   desk.scan("K4 line")
   _ = desk.press("{left.repeat(desk.screen.tab)}{down}a")
   expect desk.screen.request == :decide(Ruling { slot: 1, decision: :skip })
-}
-
-test "a gap that the lanes have lost says why" {
-  (scans, row) = each(
-    ("K3 lane 1, K1 lane 1", "1 K1 in lane 1 0:00 LOST: stuck behind 3"),
-    ("K1 out, K2 lane 1, K3 lane 2", "1 K1 taken out 0:00 LOST: every lane has a later car"),
-    (
-      "K2 paint, K3 paint, K4 paint, K5 paint",
-      "1 K1 not painted 0:00 LOST: the lanes will fill first",
-    ),
-  )
-
-  var desk = Desk(small, scans)
-  expect desk.text().contains(row)
 }
 
 // There are few enough cars that every row fits on the screen.
