@@ -161,7 +161,7 @@ test "just the lane that ENTER names is marked, and it's in view if it fits" (se
 
 test "Tab moves to the lanes if they don't all fit, so that they can be scrolled" {
   var desk = Desk(Setup { ..small, lanes: 9 }, "K3 line")
-  expect not desk.press(down).contains("Lane 7") and desk.screen.cursor.slot == 1
+  expect not desk.press(down).contains("Lane 7") and desk.screen.choice.slot == 1
   expect desk.press("\t{down}").contains("Lane 7")
 }
 

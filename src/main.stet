@@ -55,22 +55,13 @@ fn carry_out(path: Path, edit app: App, edit screen: Screen, request: Request) {
     return
   }
 
-  screen.outcome = match request {
+  outcome = match request {
     :save_notices => save_notices(path, app)
     :decide(ruling) => decide(path, app, ruling)
   }
 
-  // A decided car's row moves or goes, and the cursor is left on the next one.
-  if request is :decide(_) and screen.outcome is some(:done(_)) { screen.cursor.slot = none }
   catch_up(path, edit app, edit screen)
-
-  // A cancel that took effect though its save failed is the planner's own too, so the keys don't
-  // wait.
-  if request is :decide(Ruling { slot, decision: :cancel })
-      and screen.outcome is some(:in_doubt(_))
-      and app.floor.cars[slot].is_canceled {
-    screen.cursor.slot = none
-  }
+  screen.report(app, request, outcome)
 }
 
 fn save_notices(path: Path, app: App) -> Outcome {

@@ -1,19 +1,13 @@
 // The state of the interface, and what passes between it and main.
 import ./app { App }
+import ./choice { Choice }
 import ./logs { Ruling }
 import ./plan { Slot }
-import ./watch_list { Cursor }
-
-// For this long after the chosen car has left the list or the view, a key may still be meant for
-// it.
-const time_to_notice = 2s
 
 // The state of the interface.
 pub data Screen {
   tab: Size = 0,
-  cursor: Cursor = Cursor {},
-  // Until then, the keys that decide on a car are refused.
-  wait_ends: MonotonicTime = MonotonicTime.distant_past(),
+  choice: Choice = Choice.new(),
   misplaced_row: Size = 0,
   has_tabbed_to_lanes: Bool = false,
   confirming: Ruling? = none,
@@ -24,12 +18,26 @@ pub data Screen {
   read_failure: Text? = none,
 }
 
-pub fn Screen.start_wait(edit self) { @wait_ends = Clock.monotonic() + time_to_notice }
-
 // What the planner has asked for, which main carries out.
 pub type Request = decide(Ruling) | save_notices
 
 pub type Outcome = done(Text) | failed(Text) | in_doubt(Text)
+
+// Takes the outcome of a request, once `app` has read back whatever was saved.
+pub fn Screen.report(edit self, app: App, request: Request, take outcome: Outcome) {
+  if request is :decide(ruling) and is_settled(app, ruling, outcome) { @choice.let_go_of_decided() }
+  @outcome = outcome
+}
+
+// A cancel that's in doubt is settled if it took its car off the list. A skip that's in doubt
+// leaves its car listed, so that stays chosen.
+fn is_settled(app: App, ruling: Ruling, outcome: Outcome) -> Bool {
+  match outcome {
+    :done(_) => true
+    :in_doubt(_) => ruling.decision is :cancel and app.floor.cars[ruling.slot].is_canceled
+    :failed(_) => false
+  }
+}
 
 // Says why nothing can be decided for a car that has left the list.
 pub fn unlisted(app: App, slot: Slot) -> Outcome {

@@ -1,4 +1,4 @@
-// What the screen shows, and what each key does.
+// Lays out the parts of the screen, and takes the keys that work in all of them.
 import extra/term_ui as ui
 import extra/tui { Style }
 import ./app { App }
@@ -15,14 +15,11 @@ const rows_for_everything = 20
 // The tabs and a list's heading.
 const rows_above_list = 2
 
-// This runs again after every key or timer, so change the state only inside a handler.
+// This runs several times for each key or timer, so what has to happen once belongs in a handler.
+// But no handler fires when the rows, their room or the focus change. So the choice, the question
+// and `has_tabbed_to_lanes` are put right on every run, in ways that do nothing the second time.
 pub fn show(app: App, edit screen: Screen) {
-  watch_list.let_go_of_unlisted(app, edit screen)
-  ui.intercept_keys(event => {
-    if event is :key(:up | :down, _) { screen.wait_ends = MonotonicTime.distant_past() }
-    false
-  })
-
+  watch_list.follow_changes(app, edit screen)
   ui.with_size((_, rows) => {
     status.header(app)
     banners.release(app)

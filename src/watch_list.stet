@@ -2,43 +2,35 @@
 import extra/term_ui as ui
 import extra/tui { Style }
 import ./app { App }
+import ./choice { Choice }
 import ./forecast { Watched }
 import ./lists { body_column, car_column, empty_list, slot_column }
 import ./logs { Ruling }
-import ./plan { Slot, slot_number }
+import ./plan { slot_number }
 import ./screen { Screen, unlisted }
 import ./words
 
-// The cursor stays on its car as rows come and go. `row` is where it goes if that car has gone.
-pub data Cursor {
-  slot: Slot? = none,
-  row: Size = 0,
-  // Whether the planner has scrolled the first row out of view.
-  is_scrolled: Bool = false,
-}
-
-fn Cursor.row_in(self, rows: [Watched]) -> Size {
-  rows.find_where(row => row.slot == @slot) else min(@row, max(rows.size - 1, 0))
-}
-
-// This needs no handler, since it does nothing the second time.
-pub fn let_go_of_unlisted(app: App, edit screen: Screen) {
-  if screen.cursor.slot is some(slot) and not app.is_listed(slot) {
-    screen.cursor.slot = none
-    screen.start_wait()
-  }
-
+// Call this whichever list is shown, since a car can leave while the watch list is hidden.
+pub fn follow_changes(app: App, edit screen: Screen) {
+  screen.choice.let_go_of_unlisted(app.forecast.watch_list, Clock.monotonic())
   if screen.confirming is some(ruling) and not app.is_listed(ruling.slot) {
     screen.outcome = unlisted(app, ruling.slot)
     screen.confirming = none
   }
+
+  // A planner who presses an arrow has seen the list as it is now.
+  ui.intercept_keys(event => {
+    if event is :key(:up | :down, _) { screen.choice.end_wait() }
+    false
+  })
 }
 
 // `room` is how many of its rows fit.
 pub fn show(app: App, edit screen: Screen, room: Size) {
-  if keep_top_in_view(app, edit screen.cursor, room) { screen.start_wait() }
-  draw_rows(app, edit screen.cursor, room)
-  if Clock.monotonic() < screen.wait_ends {
+  now = Clock.monotonic()
+  screen.choice.keep_top_in_view(app.forecast.watch_list, ui.visible_items("watch"), room, now)
+  draw_rows(app, edit screen.choice, room)
+  if screen.choice.is_waiting(now) {
     refuse_decision_keys(edit screen, "The list has changed")
   } else if room == 0 {
     refuse_decision_keys(edit screen, "The list is out of view")
@@ -47,27 +39,16 @@ pub fn show(app: App, edit screen: Screen, room: Size) {
   }
 }
 
-// The list scrolls to wherever the cursor is. So unless the planner has scrolled, a cursor that's
-// beyond the `room` rows that fit has to go to the first. Returns whether it did.
-fn keep_top_in_view(app: App, edit cursor: Cursor, room: Size) -> Bool {
-  (first, end) = ui.visible_items("watch")
-  if first == 0 and cursor.row < end { cursor.is_scrolled = false }
-  if cursor.is_scrolled or cursor.row_in(app.forecast.watch_list) < max(room, 1) { return false }
-
-  cursor = Cursor {}
-  true
-}
-
-fn draw_rows(app: App, edit cursor: Cursor, room: Size) {
+fn draw_rows(app: App, edit choice: Choice, room: Size) {
   rows = app.forecast.watch_list
   if rows.is_empty() {
-    cursor = Cursor {}
+    choice.return_to_top()
     return empty_list("No body is missing, and no slot is skipped.")
   }
 
   due_column = ui.TableColumn { title: "Due in", width: :fixed(7), align: :right }
   columns = [slot_column, car_column, body_column, due_column, ui.TableColumn { title: "Outlook" }]
-  current = cursor.row_in(rows)
+  current = choice.row_in(rows)
   ui.autofocus("watch")
   selected = ui.table_list("watch", columns, rows.size, current, (at, column) => {
     row = rows[at]
@@ -80,8 +61,7 @@ fn draw_rows(app: App, edit cursor: Cursor, room: Size) {
     }
   })
 
-  if selected != current and selected >= room { cursor.is_scrolled = true }
-  (cursor.slot, cursor.row) = (rows[selected].slot, selected)
+  choice.select(rows, selected, room)
 }
 
 fn outlook(app: App, row: Watched) {
@@ -104,7 +84,7 @@ fn refuse_decision_keys(edit screen: Screen, reason: Str) {
 // Acknowledging a skip only records what has happened. The others can't be undone, so they ask
 // first.
 fn decision_keys(app: App, edit screen: Screen) {
-  slot = screen.cursor.slot else return
+  slot = screen.choice.slot else return
   skip = Ruling { slot, decision: :skip }
   if not app.floor.is_skipped(slot) {
     if ui.is_pressed(:char('a'), help: "skip this slot") { screen.confirming = skip }
