@@ -1,14 +1,15 @@
 // What the monitor knows. There are no ports here, so the caller passes in each file's contents.
 import ./entry { KeptLanes }
 import ./floor { Floor, Refusal, keeps_skipped }
+import ./follower { Follower, Line }
 import ./forecast { Forecast }
-import ./logs { BadLine, Follower, Scan }
+import ./logs { BadLine, Scan }
 import ./order { Misplaced }
 import ./plan { Plan, Slot, slot_number }
 import ./plant { Plant }
 
 // A line of a log that was ignored.
-pub data BadEntry { file: Text, line: logs.Line, reason: Text }
+pub data BadEntry { file: Text, line: Line, reason: Text }
 
 pub data CountedScan { line_number: Int, scan: Scan }
 
@@ -96,7 +97,7 @@ fn last_trip(scans: [CountedScan], body: Slot) -> Trip? {
   Trip { scan: last.scan, alike: scans.count(counted => counted.scan == last.scan) }
 }
 
-fn apply_scan(edit floor: Floor, plan: Plan, line: logs.Line) -> Scan {
+fn apply_scan(edit floor: Floor, plan: Plan, line: Line) -> Scan {
   scan = logs.parse_scan(plan, line.text)
 
   // The floor would take a copy for a new scan, if its car has had another with the same time.
@@ -133,8 +134,8 @@ pub fn App.car_name(self, slot: Slot) -> Text { "{slot_number(slot)} ({@plan.car
 
 pub fn App.is_listed(self, slot: Slot) -> Bool { @forecast.watch_list.any(row => row.slot == slot) }
 
-pub fn App.has_log_lost_lines(self) -> Bool {
-  @scans.has_lost_lines() or @decisions.has_lost_lines()
+pub fn App.has_missing_lines(self) -> Bool {
+  @scans.has_missing_lines() or @decisions.has_missing_lines()
 }
 
 // The first scan that counted and is dated more than a minute from now.

@@ -235,7 +235,7 @@ test "while a line is missing, moving, dropping or resending the others changes 
     if rng.below(3) == 0 { continue }
     app.read_scans(log.join(""))
     expect app.floor == before.floor and app.forecast == before.forecast
-    expect app.has_log_lost_lines()
+    expect app.has_missing_lines()
   }
 
   // Once every line is back, with every copy of it, it's as after a restart.

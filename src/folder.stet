@@ -3,6 +3,7 @@ import io
 import system
 import zone
 import ./app { App }
+import ./follower { Follower }
 import ./logs { Ruling }
 import ./notices { Station }
 import ./plan { Plan }
@@ -16,7 +17,7 @@ pub fn read_logs(folder: Path, edit app: App) {
   app.read_decisions(read_log("{folder}/decisions.log", app.decisions))
 }
 
-fn read_log(path: Path, follower: logs.Follower) -> List<u8> {
+fn read_log(path: Path, follower: Follower) -> List<u8> {
   if follower.has_had_lines() { io.read(path) } else { read_or_empty(path) }
 }
 

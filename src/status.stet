@@ -41,7 +41,7 @@ fn scan_age(app: App) -> Text {
 
 pub fn warnings(app: App, screen: Screen) {
   if screen.read_failure is some(failure) { ui.label("Out of date: {failure}", style: alarm) }
-  if app.has_log_lost_lines() {
+  if app.has_missing_lines() {
     ui.label("A log was rewritten. A restart would forget any lines that it lost.", style: alarm)
   }
 
