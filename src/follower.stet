@@ -1,146 +1,206 @@
 // Follows a log as it grows, and when it's cut, edited or replaced.
+//
+// A line that has been read goes on counting, and is called missing if it's gone from the file.
+// While none is missing, the lines count in the file's order. Otherwise they keep the order that
+// they had, since one that seems to have moved may really have been sent again.
 
-// A line `is_resent` if it's a copy of another, and came while lines were missing.
+// A line `is_resent` if it's a copy of another, and came while a line was missing.
 pub data Line { number: Int, text: Text, is_resent: Bool = false }
 
-// Remembers what has been read of a growing file.
+// `position` is the line's index in the file, if the missing lines were still where they stood.
+// It's only used to tell which lines a new one stands between.
+data Known { line: Line, position: Size }
+
 pub type Follower {
-  consumed: List<u8> = [],
-  line_count: Int = 0,
-  // Every line so far, including those that went when the file was cut, edited or replaced.
-  history: List<Line> = [],
+  reader: Reader = Reader {},
+  // Every line that has been read, in the order that it counts.
+  known: List<Known> = [],
   missing: Set<Text> = Set(),
-  // While lines are missing, the history in the order that it counts, since a line that seems to
-  // have moved may have been sent again.
-  kept_order: List<Line> = [],
 }
-
-pub fn Follower.new() -> Follower { Follower {} }
-
-pub fn Follower.has_had_lines(self) -> Bool { not @history.is_empty() }
-
-pub fn Follower.has_missing_lines(self) -> Bool { not @missing.is_empty() }
 
 // The lines that were added. If the file changed in another way, it starts over with all of them.
 pub data News { lines: List<Line>, starts_over: Bool = false }
 
+// Where new lines count, while any is missing.
+type Placement = where_they_stand | last
+
+pub fn Follower.new() -> Follower { Follower {} }
+
+pub fn Follower.has_had_lines(self) -> Bool { not @known.is_empty() }
+
+pub fn Follower.has_missing_lines(self) -> Bool { not @missing.is_empty() }
+
 // Takes all that the file now holds.
 pub fn Follower.read(edit self, contents: [u8]) -> News {
-  var is_appended = false
-  if contents.starts_with(@consumed) {
-    was_empty = @consumed.is_empty()
-    var added = @read_on(contents)
-    if not added.any(line => @missing.has(line.text)) {
-      @history.extend(added)
-      if @has_missing_lines() {
-        mark_resent(edit added, @kept_order)
-        @kept_order.extend(added)
-      }
-
-      return News { lines: added }
-    }
-
-    // An editor may empty the file, and then write it again from its first line.
-    is_appended = not (was_empty and added[0].text == @kept_order[0].text)
+  if contents.starts_with(@reader.consumed) {
+    @read_growth(contents)
+  } else {
+    @start_over(contents, :where_they_stand)
   }
-
-  @consumed.clear()
-  @line_count = 0
-  current = @read_on(contents)
-  missing = count_missing(@history, current)
-  earlier = if @has_missing_lines() { replace(edit @kept_order, []) } else { copy @history }
-  @missing = Set.of(missing.keys())
-  @history = merge(@history, current, missing)
-  if not @has_missing_lines() { return News { lines: @history, starts_over: true } }
-
-  @kept_order = keep_order(earlier, @history, is_appended)
-  News { lines: @kept_order, starts_over: true }
 }
 
-// Puts the new lines of `merged` among the `earlier` ones, which only change their numbers. A new
-// line goes just before the one below it, unless that would be before the one above it.
-fn keep_order(take earlier: List<Line>, merged: [Line], is_appended: Bool) -> List<Line> {
-  var unmatched = Map<Text, List<Size>>()
-  for at, line in reverse earlier { unmatched.get_or_insert(line.text, []).push(at) }
-
-  var added = List<Line>(), places = List<Size>(), after_above: Size = 0
-  for line in merged {
-    at = unmatched.get_or_insert(line.text, []).pop() else {
-      added.push(line)
-      continue
-    }
-
-    earlier[at].number = line.number
-    if not is_appended { places.grow_to(added.size, max(at, after_above)) }
-    after_above = at + 1
+fn Follower.read_growth(edit self, contents: [u8]) -> News {
+  was_empty = @reader.consumed.is_empty()
+  var added = @reader.read_on(contents)
+  if added.any(line => @missing.has(line.text)) {
+    // A missing line is back. An editor may empty the file and write it again from its first line.
+    // Otherwise it's taken for a scanner's retry, which is older than any new line around it.
+    is_written_again = was_empty and added[0].text == @known[0].line.text
+    return @start_over(contents, if is_written_again { :where_they_stand } else { :last })
   }
 
-  places.grow_to(added.size, earlier.size)
-  mark_resent(edit added, earlier)
-
-  var placed = List<(Size, Line)>()
-  for at, line in take added { placed.push((places[at], line)) }
-  for at, line in take earlier { placed.push((at, line)) }
-  placed.sort_by_int(((place, _)) => place)
-  placed.map(((_, line)) => line)
+  @append(edit added)
+  News { lines: added }
 }
 
-fn mark_resent(edit added: List<Line>, earlier: [Line]) {
+fn Follower.start_over(edit self, contents: [u8], placement: Placement) -> News {
+  @reader = Reader {}
+  var present = @reader.read_on(contents)
+  missing = count_missing(@known, present)
+  @missing = Set.of(missing.map((text, _) => copy text))
+  if missing.is_empty() {
+    @known.clear()
+    @append(edit present)
+  } else {
+    @keep_order(with_missing(present, @known, missing), placement)
+  }
+
+  News { lines: @known.map(each => each.line), starts_over: true }
+}
+
+// Every line comes in through here, which marks those that were sent again.
+fn Follower.append(edit self, edit added: List<Line>) {
+  if @has_missing_lines() { mark_resent(edit added, @known) }
+  @known.reserve(added.size)
+  for line in added { @known.push(Known { line, position: @known.size }) }
+}
+
+fn mark_resent(edit added: List<Line>, known: [Known]) {
   if added.is_empty() { return }
 
   var unseen = Set.of(added.map(line => line.text))
-  for line in earlier { _ = unseen.swap_remove(line.text) }
+  for each in known { _ = unseen.swap_remove(each.line.text) }
   for edit line in added { line.is_resent = not unseen.swap_remove(line.text) }
 }
 
-fn count_each(lines: [Line]) -> Map<Text, Int> {
-  var counts = Map<Text, Int>()
-  for line in lines { counts.increment(line.text) }
+// The known lines keep their order, and only take their numbers and positions from `file`.
+fn Follower.keep_order(edit self, take file: List<Line>, placement: Placement) {
+  first_new = @known.size
+  file_order = find_indexes(file, @known)
+  var added = List<Line>()
+  for position, line in take file {
+    at = file_order[position]
+    if at < first_new { @known[at].line.number = line.number } else { added.push(line) }
+  }
+
+  @append(edit added)
+  for position, at in file_order { @known[at].position = position }
+  if placement is :where_they_stand { place_new_lines(edit @known, first_new, file_order) }
+}
+
+// The index in `known` of each line of `file`. Copies are matched in turn, and a new line gets the
+// index that it will have once it's appended.
+fn find_indexes(file: [Line], known: [Known]) -> List<Size> {
+  var unmatched = Map<Str, List<Size>>()
+  for at, each in reverse known { unmatched.get_or_insert(each.line.text, []).push(at) }
+
+  var indexes = List<Size>(), next_new: Size = known.size
+  for line in file {
+    at = unmatched.get_or_insert(line.text, []).pop() else next_new
+    if at == next_new { next_new += 1 }
+    indexes.push(at)
+  }
+
+  indexes
+}
+
+// Moves each line from `first_new` on to just before the old line that's below it in the file, or
+// to just after the one above it if that counts later.
+fn place_new_lines(edit known: List<Known>, first_new: Size, file_order: [Size]) {
+  added = known.split_off(first_new)
+  var ahead_of = List.filled(first_new + 1, List<Known>())
+  var waiting = List<Known>(), after_above: Size = 0
+  for at in file_order {
+    if at >= first_new {
+      waiting.push(added[at - first_new])
+    } else {
+      ahead_of[max(at, after_above)].append(replace(edit waiting, []))
+      after_above = at + 1
+    }
+  }
+
+  earlier = replace(edit known, [])
+  for at, each in take earlier {
+    known.extend(ahead_of[at])
+    known.push(each)
+  }
+
+  known.append(ahead_of[first_new] + waiting)
+}
+
+// The file as it would be with its missing lines back where they stood. Each goes above any new
+// line in its place, so that a correction has the last word.
+fn with_missing(
+  take present: List<Line>,
+  known: [Known],
+  take missing: Map<Str, Int>,
+) -> List<Line> {
+  var by_position = List.filled(known.size, Size(0))
+  for at, each in known { by_position[each.position] = at }
+
+  var file = List<Line>(), waiting = List<Line>()
+  var unpassed = count_each(known), passed: Size = 0
+  for line in take present {
+    if not unpassed.has(line.text) {
+      waiting.push(line)
+      continue
+    }
+
+    for at in by_position[passed..] {
+      former = known[at].line
+      passed += 1
+      _ = use_one(edit unpassed, former)
+      if former.text == line.text { break }
+      if use_one(edit missing, former) { file.push(former) }
+    }
+
+    file.append(replace(edit waiting, []))
+    file.push(line)
+  }
+
+  for at in by_position[passed..] {
+    if use_one(edit missing, known[at].line) { file.push(known[at].line) }
+  }
+
+  file + waiting
+}
+
+// How many copies of each text are missing.
+fn count_missing(known: [Known], present: [Line]) -> Map<Str, Int> {
+  var counts = count_each(known)
+  for line in present { _ = use_one(edit counts, line) }
   counts
 }
 
-fn count_missing(earlier: [Line], current: [Line]) -> Map<Text, Int> {
-  var counts = count_each(earlier)
-  for line in current { _ = use_one(edit counts, line) }
+fn count_each(known: [Known]) -> Map<Str, Int> {
+  var counts = Map<Str, Int>()
+  for each in known { counts.increment(each.line.text) }
   counts
 }
 
 // Returns false if there's none left of this line.
-fn use_one(edit counts: Map<Text, Int>, line: Line) -> Bool {
+fn use_one(edit counts: Map<Str, Int>, line: Line) -> Bool {
   edit count = counts.get(line.text) else return false
   count -= 1
   if count == 0 { _ = counts.swap_remove(line.text) }
   true
 }
 
-// Puts the missing lines back among the current ones. Each goes before any new line in its place,
-// so that a correction has the last word.
-fn merge(earlier: [Line], current: [Line], take missing: Map<Text, Int>) -> List<Line> {
-  var merged = List<Line>(), waiting = List<Line>()
-  var unpassed = count_each(earlier), passed: Size = 0
-  for line in current {
-    waiting.push(line)
-    if not unpassed.has(line.text) { continue }
-
-    for former in earlier[passed..] {
-      passed += 1
-      _ = use_one(edit unpassed, former)
-      if former.text == line.text { break }
-      if use_one(edit missing, former) { merged.push(former) }
-    }
-
-    merged.append(replace(edit waiting, []))
-  }
-
-  for former in earlier[passed..] {
-    if use_one(edit missing, former) { merged.push(former) }
-  }
-
-  merged + waiting
-}
+// How much of the file has been split into lines.
+data Reader { consumed: List<u8> = [], line_count: Int = 0 }
 
 // A line that hasn't ended yet is left for a later call.
-fn Follower.read_on(edit self, contents: [u8]) -> List<Line> {
+fn Reader.read_on(edit self, contents: [u8]) -> List<Line> {
   unread = contents[@consumed.size..]
   last_break = unread.find_last('\n') else return []
   whole_lines = unread[..last_break + 1]

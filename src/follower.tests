@@ -115,6 +115,10 @@ test "a new line counts in its place, though others have moved or been sent agai
   expect order_after(["a b x", "", "c", "c a N b"]) == "a b x c N"
 }
 
+test "a correction counts after the line that it replaces, even if that had been moved first" {
+  expect order_after(["a b c x", "c a b", "C a b"]) == "a b c x C"
+}
+
 test "it doesn't matter how a file is split into writes" (writes: List<(List<u8>, Bool)>) {
   var follower = Follower.new(), contents = List<u8>(), lines = List<Line>()
   for (bytes, ends_line) in writes {
