@@ -3,13 +3,12 @@ import ./entry { KeptLanes }
 import ./floor { Floor, Refusal, keeps_skipped }
 import ./follower { Follower, Line }
 import ./forecast { Forecast }
-import ./logs { BadLine, Scan }
+import ./logs { BadLine, LogFile, Scan }
 import ./order { Misplaced }
 import ./plan { Plan, Slot, slot_number }
 import ./plant { Plant }
 
-// A line of a log that was ignored.
-pub data BadEntry { file: Text, line: Line, reason: Text }
+pub data IgnoredLine { log: LogFile, line: Line, reason: Text }
 
 pub data CountedScan { line_number: Int, scan: Scan }
 
@@ -18,7 +17,7 @@ pub type App {
   pub readonly plant: Plant,
   pub readonly floor: Floor,
   pub readonly misplaced: List<Misplaced> = [],
-  pub readonly bad_entries: List<BadEntry> = [],
+  pub readonly ignored_lines: List<IgnoredLine> = [],
   pub readonly counted_scans: List<CountedScan> = [],
   pub readonly scans: Follower = Follower.new(),
   pub readonly decisions: Follower = Follower.new(),
@@ -56,7 +55,7 @@ pub fn App.read_scans(edit self, contents: [u8]) {
   if news.starts_over {
     @floor = @floor.without_scans()
     @counted_scans.clear()
-    @bad_entries.retain(entry => entry.file != "scans.log")
+    @ignored_lines.retain(each => each.log != :scans)
   }
 
   for line in news.lines {
@@ -72,7 +71,7 @@ pub fn App.read_scans(edit self, contents: [u8]) {
         Refusal(refusal) => refusal.message
       }
 
-      @bad_entries.push(BadEntry { file: "scans.log", line, reason })
+      @ignored_lines.push(IgnoredLine { log: :scans, line, reason })
       continue
     }
 
@@ -115,11 +114,11 @@ pub fn App.read_decisions(edit self, contents: [u8]) {
 
   news = @decisions.read(logs.with_last_line_ended(contents))
   if news.lines.is_empty() { return }
-  if news.starts_over { @bad_entries.retain(entry => entry.file != "decisions.log") }
+  if news.starts_over { @ignored_lines.retain(each => each.log != :decisions) }
 
   for line in news.lines {
     ruling = logs.parse_ruling(@plan, line.text) catch e {
-      @bad_entries.push(BadEntry { file: "decisions.log", line, reason: e.message })
+      @ignored_lines.push(IgnoredLine { log: :decisions, line, reason: e.message })
       continue
     }
 

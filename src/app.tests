@@ -68,7 +68,7 @@ test "a bad decision is set aside, and the rest are read" {
   var app = new_app()
   app.read_decisions("{time.format(start)} K1 scrap\n{log_line(:decide(1, :skip))}")
   expect app.floor.skipped() == [1]
-  expect app.bad_entries.map(entry => "{entry.file} {entry.line.number}: {entry.reason}")
+  expect app.ignored_lines.map(each => "{each.log.file_name} {each.line.number}: {each.reason}")
     == ["decisions.log 1: it isn't skip or cancel"]
 }
 
@@ -85,7 +85,7 @@ test "a restart finds every decision, however an editor saved the log" (steps: L
   lines = decided.map(step => copy log_line(step).trim())
   var app = new_app()
   app.read_decisions("{mark}{lines.join(line_break)}{line_break.repeat(each(0..3))}")
-  expect app.floor == floor_after(decided) and app.bad_entries.is_empty()
+  expect app.floor == floor_after(decided) and app.ignored_lines.is_empty()
 }
 
 // There are few cars and times, so that scans often repeat and tie.
@@ -127,7 +127,7 @@ test "just the repeated and late scans are ignored, with the reason, and they ch
       counted.push(scan)
     }
 
-    expect app.bad_entries.map(entry => (entry.line.number, entry.reason)) == ignored
+    expect app.ignored_lines.map(each => (each.line.number, each.reason)) == ignored
   }
 
   var restarted = new_app()

@@ -61,12 +61,12 @@ pub fn save_notices(folder: Path, app: App) {
 
 fn save_notice(folder: Path, app: App, station: Station, as_of: Str) {
   claim before io.save(_, contents, _) {
-    contents.ends_with(notices.lists_for(station, app.plan, app.forecast.notice_entries))
+    contents.ends_with(notices.lists_for(station, app.plan, app.forecast.notice_items))
   }
 
   claim if succeeds { io.save returned _ }
 
-  notice = notices.text(station, app.plan, app.forecast.notice_entries, as_of)
+  notice = notices.text(station, app.plan, app.forecast.notice_items, as_of)
   io.save(notice_path(folder, station), notice)
 }
 
@@ -74,9 +74,7 @@ fn save_notice(folder: Path, app: App, station: Station, as_of: Str) {
 pub fn are_notices_current(folder: Path, app: App) -> Bool {
   for station in Station.all {
     saved = read_or_empty(notice_path(folder, station)) catch _ { return false }
-    if not notices.is_current(saved, station, app.plan, app.forecast.notice_entries) {
-      return false
-    }
+    if not notices.is_current(saved, station, app.plan, app.forecast.notice_items) { return false }
   }
 
   true

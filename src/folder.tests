@@ -35,6 +35,6 @@ test "a decision that was reported as saved outlasts a failing disk and a power 
   Disk.restart(Sim.below(9))
 
   app = restarted_app()
-  expect app.bad_entries.is_empty() and not app.floor.cars[2].is_canceled
+  expect app.ignored_lines.is_empty() and not app.floor.cars[2].is_canceled
   for slot in saved.filter_map(each_saved => each_saved) { expect app.floor.cars[slot].is_canceled }
 }

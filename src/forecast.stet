@@ -16,7 +16,7 @@ pub data Forecast {
   watch_list: List<Watched>,
   advice: Advice,
   entry: EntryAdvice,
-  notice_entries: List<notices.Entry>,
+  notice_items: List<notices.Item>,
 }
 
 pub fn Forecast.new(
@@ -129,7 +129,7 @@ pub fn Forecast.new(
     floor.cars[row.slot].place is not :built and not floor.cars[row.slot].is_canceled
   }
 
-  claim result.notice_entries == notices.entries(floor)
+  claim result.notice_items == notices.items(floor)
 
   open_gaps = gaps.find(floor, plant, now)
   lost = gaps.lost(open_gaps)
@@ -139,7 +139,7 @@ pub fn Forecast.new(
     watch_list: watch_list(floor, open_gaps),
     advice: release,
     entry: entry.recommend(floor, plant, proof_only(now), open_gaps, release, kept_lanes),
-    notice_entries: notices.entries(floor),
+    notice_items: notices.items(floor),
   }
 }
 

@@ -42,7 +42,7 @@ test "a scan that's ignored leaves a body its kept lane" {
   (scan, offset) = each(("K2 paint", 1s), ("K2 lane 5", 0s), ("K2 repair", 0s - 1s))
   desk.now += offset
   desk.scan(scan)
-  expect desk.app.bad_entries.size == 1 and desk.entry_line() == "ENTER LANE 3: 2 (K2)"
+  expect desk.app.ignored_lines.size == 1 and desk.entry_line() == "ENTER LANE 3: 2 (K2)"
 }
 
 test "a kept lane outlasts a WAIT" {

@@ -32,13 +32,13 @@ pub fn misplaced(app: App, edit selected: Size) {
   })
 }
 
-pub fn bad_entries(app: App) {
-  if app.bad_entries.is_empty() { return empty_list("Every line of the logs was understood.") }
+pub fn ignored_lines(app: App) {
+  if app.ignored_lines.is_empty() { return empty_list("Every line of the logs was understood.") }
 
   ui.autofocus("ignored")
-  ui.scroll_list("ignored", app.bad_entries.size, follows_end: true, row => {
-    entry = app.bad_entries[row]
-    ui.label(" {entry.file} line {entry.line.number}: {entry.reason}")
-    ui.label("   {entry.line.text}", style: Style { dim: true })
+  ui.scroll_list("ignored", app.ignored_lines.size, follows_end: true, row => {
+    ignored = app.ignored_lines[row]
+    ui.label(" {ignored.log.file_name} line {ignored.line.number}: {ignored.reason}")
+    ui.label("   {ignored.line.text}", style: Style { dim: true })
   })
 }

@@ -3,7 +3,7 @@ import ./desk { Desk, left, log_line, right, small, usual }
 
 test "a bad scan is set aside, and the rest are read" {
   desk = Desk(small, "K1 line, K1 paint, K99 paint, K2 lane 3, K2 lane 2")
-  expect desk.app.bad_entries.map(entry => entry.line.number) == [2, 3, 4]
+  expect desk.app.ignored_lines.map(each => each.line.number) == [2, 3, 4]
   expect desk.app.floor.lanes == [[], [1]]
 }
 

@@ -3,6 +3,11 @@ import time
 import ./floor { Checkpoint, Decision }
 import ./plan { Plan, Slot }
 
+pub table LogFile | file_name: Str {
+  scans           | "scans.log"
+  decisions       | "decisions.log"
+}
+
 pub table BadLine | message: Str {
   incomplete      | "it needs a time, a car and what happened"
   bad_time        | "the time isn't like 2027-01-07T06:00:00Z"
@@ -12,12 +17,12 @@ pub table BadLine | message: Str {
   resent          | "it was sent again while a line was missing"
 }
 
-data Entry { time: Moment, slot: Slot, what: Text }
+data Fields { time: Moment, slot: Slot, what: Text }
 
-fn parse_entry(plan: Plan, line: Str) -> Entry {
+fn parse_fields(plan: Plan, line: Str) -> Fields {
   words = line.words().list()
   [stamp, id, _, ..] = words else fail BadLine.incomplete
-  Entry {
+  Fields {
     time: time.parse(stamp) else fail BadLine.bad_time,
     slot: plan.slot_of(id) else fail BadLine.unknown_car,
     what: words[2..].join(" "),
@@ -27,9 +32,9 @@ fn parse_entry(plan: Plan, line: Str) -> Entry {
 pub data Scan { time: Moment, slot: Slot, checkpoint: Checkpoint }
 
 pub fn parse_scan(plan: Plan, line: Str) -> Scan {
-  entry = parse_entry(plan, line)
-  checkpoint = parse_checkpoint(entry.what) else fail BadLine.bad_checkpoint
-  Scan { time: entry.time, slot: entry.slot, checkpoint }
+  fields = parse_fields(plan, line)
+  checkpoint = parse_checkpoint(fields.what) else fail BadLine.bad_checkpoint
+  Scan { time: fields.time, slot: fields.slot, checkpoint }
 }
 
 fn parse_checkpoint(what: Str) -> Checkpoint? {
@@ -49,9 +54,9 @@ fn parse_checkpoint(what: Str) -> Checkpoint? {
 pub data Ruling { slot: Slot, decision: Decision }
 
 pub fn parse_ruling(plan: Plan, line: Str) -> Ruling {
-  entry = parse_entry(plan, line)
-  decision = Decision.from_name(entry.what) else fail BadLine.bad_decision
-  Ruling { slot: entry.slot, decision }
+  fields = parse_fields(plan, line)
+  decision = Decision.from_name(fields.what) else fail BadLine.bad_decision
+  Ruling { slot: fields.slot, decision }
 }
 
 // The decisions are saved whole, so a last line with no ending is one that an editor left that way.

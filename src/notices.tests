@@ -1,7 +1,7 @@
 import ./helpers { Step, few_cars, floor_after, numbered_plan }
 
 fn notice_after(station: Station, steps: [Step]) -> Text {
-  text(station, numbered_plan(few_cars), entries(floor_after(steps)), "noon")
+  text(station, numbered_plan(few_cars), items(floor_after(steps)), "noon")
 }
 
 test "a notice lists skipped and canceled cars in planned order" {
@@ -38,7 +38,7 @@ test "each station is told of its own part, under the right heading" (steps: Lis
 }
 
 test "a notice is current until its list changes" {
-  (plan, listed) = (numbered_plan(few_cars), entries(floor_after([:build(1)])))
+  (plan, listed) = (numbered_plan(few_cars), items(floor_after([:build(1)])))
   saved = text(:seats, plan, listed, "noon")
   expect is_current(saved, :seats, plan, listed) and not is_current(saved, :seats, plan, [])
   expect is_current("", :seats, plan, []) and not is_current("", :seats, plan, listed)

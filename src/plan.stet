@@ -56,7 +56,7 @@ pub fn Plan.slot_of(self, id: Str) -> Slot? {
   @slots.get(id)
 }
 
-// A line break in a cell could pass for another entry in a notice.
+// A line break in a cell could pass for another item in a notice.
 fn is_plain_text(cell: Str) -> Bool {
   not cell.is_empty()
     and cell.chars.all(char => char != '\n' and char != '\t' and not char.is_unsafe_to_print())

@@ -49,7 +49,7 @@ test "two scans with one time that are sent again while a line is missing don't 
   desk.rewrite_log(desk.scans[1..])
   desk.scan(batch)
   expect_k1_before_k2(edit desk)
-  expect desk.app.bad_entries.map(entry => "{entry.line.number}: {entry.reason}")
+  expect desk.app.ignored_lines.map(each => "{each.line.number}: {each.reason}")
     == ["4: it was sent again while a line was missing", "5: it repeats that car's last scan"]
 }
 

@@ -97,9 +97,9 @@ test "the warning names the first scan that counted and is more than a minute ah
     if rng.below(5) == 0 {
       desk.scans.push("\n")
     } else {
-      ignored = desk.app.bad_entries.size
+      ignored = desk.app.ignored_lines.size
       desk.scan("K{rng.below(4)} {checkpoints[rng.below(checkpoints.size)]}")
-      if desk.app.bad_entries.size == ignored { dates.push((number, desk.now)) }
+      if desk.app.ignored_lines.size == ignored { dates.push((number, desk.now)) }
     }
 
     // The monitor's own clock may be set back too.

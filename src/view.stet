@@ -75,11 +75,11 @@ fn tabbed_lists(app: App, edit screen: Screen, room: Size) {
   skipped = app.forecast.watch_list.count(row => row.gap is none)
   watched = "Gaps: {app.forecast.watch_list.size - skipped}, skipped: {skipped}"
   misplaced = "Misplaced: {app.misplaced.size} of {app.floor.painted.size}"
-  ignored = "Ignored lines: {app.bad_entries.size}"
+  ignored = "Ignored lines: {app.ignored_lines.size}"
   ui.tabs("tabs", [watched, misplaced, ignored], edit screen.tab, takes_focus: false)
   match screen.tab {
     0 => watch_list.show(app, edit screen, room)
     1 => lists.misplaced(app, edit screen.misplaced_row)
-    else => lists.bad_entries(app)
+    else => lists.ignored_lines(app)
   }
 }
