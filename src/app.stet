@@ -50,41 +50,87 @@ pub fn App.read_scans(edit self, contents: [u8]) {
   news = @scans.read(contents)
   if news.lines.is_empty() { return }
 
-  trips = @kept_lanes.map((body, _) => (body, last_trip(@counted_scans, body)))
-  line_was_at = @floor.line_at
+  trips = last_trips(@kept_lanes, @counted_scans)
   if news.starts_over {
-    @floor = @floor.without_scans()
-    @counted_scans.clear()
-    @ignored_lines.retain(each => each.log != :scans)
+    replay_scans(edit @floor, edit @counted_scans, edit @ignored_lines, @plan, news.lines)
+  } else {
+    apply_scans(edit @floor, edit @counted_scans, edit @ignored_lines, @plan, news.lines)
   }
 
-  for line in news.lines {
-    invariant news.starts_over or @floor.line_at >= line_was_at
-    invariant @floor.cars.size == (old @floor).cars.size and every slot, car in (old @floor).cars {
-      @floor.cars[slot].is_acknowledged == car.is_acknowledged
-        and @floor.cars[slot].is_canceled == car.is_canceled
-    }
+  end_kept_lanes(edit @kept_lanes, trips, @counted_scans)
+  @misplaced = order.misplaced(@floor.painted)
+  @forecast = Forecast.new(@floor, @plant, @now, @kept_lanes)
+}
 
-    scan = apply_scan(edit @floor, @plan, line) catch e {
+// Forgets what the scans have done so far, and applies `lines` in their place.
+fn replay_scans(
+  edit floor: Floor,
+  edit counted: List<CountedScan>,
+  edit ignored: List<IgnoredLine>,
+  plan: Plan,
+  lines: [Line],
+) {
+  claim keeps_skipped(old floor, floor) and floor.lanes.size == old floor.lanes.size
+
+  line_was_at = floor.line_at
+  floor = floor.without_scans()
+  counted.clear()
+  ignored.retain(each => each.log != :scans)
+  apply_scans(edit floor, edit counted, edit ignored, plan, lines)
+
+  // This check is what guards the skipped cars, which would leave the list if the line moved back.
+  // It can't, since a Follower hands back every line that it has read, but that's only tested.
+  if floor.line_at < line_was_at { panic("starting over repeats every build") }
+}
+
+// Adds each line to either `counted` or `ignored`.
+fn apply_scans(
+  edit floor: Floor,
+  edit counted: List<CountedScan>,
+  edit ignored: List<IgnoredLine>,
+  plan: Plan,
+  lines: [Line],
+) {
+  claim floor.line_at >= old floor.line_at and floor.lanes.size == old floor.lanes.size
+  claim has_same_decisions(old floor, floor)
+
+  for line in lines {
+    invariant floor.line_at >= old floor.line_at
+    invariant has_same_decisions(old floor, floor)
+
+    scan = apply_scan(edit floor, plan, line) catch e {
       reason = match e {
         BadLine(problem) => problem.message
         Refusal(refusal) => refusal.message
       }
 
-      @ignored_lines.push(IgnoredLine { log: :scans, line, reason })
+      ignored.push(IgnoredLine { log: :scans, line, reason })
       continue
     }
 
-    @counted_scans.push(CountedScan { line_number: line.number, scan })
+    counted.push(CountedScan { line_number: line.number, scan })
+  }
+}
+
+spec fn has_same_decisions(before: Floor, after: Floor) -> Bool {
+  after.cars.size == before.cars.size and every slot, car in before.cars {
+    after.cars[slot].is_acknowledged == car.is_acknowledged
+      and after.cars[slot].is_canceled == car.is_canceled
+  }
+}
+
+fn apply_scan(edit floor: Floor, plan: Plan, line: Line) -> Scan {
+  scan = logs.parse_scan(plan, line.text)
+
+  // A copy never counts, though the floor would take it for a new scan if its car has had another
+  // with the same time. The floor is only asked so that its own reason, if it has one, is listed.
+  if line.is_resent {
+    floor.check_scan(scan.slot, scan.checkpoint, scan.time)
+    fail BadLine.resent
   }
 
-  if news.starts_over and @floor.line_at < line_was_at {
-    panic("starting over repeats every build")
-  }
-
-  @kept_lanes.retain((body, _) => trips.has((body, last_trip(@counted_scans, body))))
-  @misplaced = order.misplaced(@floor.painted)
-  @forecast = Forecast.new(@floor, @plant, @now, @kept_lanes)
+  floor.scan(scan.slot, scan.checkpoint, scan.time)
+  scan
 }
 
 // A trip is known by the scan that began it and not by its line, since a rewritten log is replayed
@@ -96,17 +142,13 @@ fn last_trip(scans: [CountedScan], body: Slot) -> Trip? {
   Trip { scan: last.scan, alike: scans.count(counted => counted.scan == last.scan) }
 }
 
-fn apply_scan(edit floor: Floor, plan: Plan, line: Line) -> Scan {
-  scan = logs.parse_scan(plan, line.text)
+fn last_trips(kept_lanes: KeptLanes, scans: [CountedScan]) -> List<(Slot, Trip?)> {
+  kept_lanes.map((body, _) => (body, last_trip(scans, body)))
+}
 
-  // The floor would take a copy for a new scan, if its car has had another with the same time.
-  if line.is_resent {
-    floor.check_scan(scan.slot, scan.checkpoint, scan.time)
-    fail BadLine.resent
-  }
-
-  floor.scan(scan.slot, scan.checkpoint, scan.time)
-  scan
+// A lane is only kept while its body is still on the trip that it was on before these scans.
+fn end_kept_lanes(edit kept_lanes: KeptLanes, trips_before: [(Slot, Trip?)], scans: [CountedScan]) {
+  kept_lanes.retain((body, _) => trips_before.has((body, last_trip(scans, body))))
 }
 
 pub fn App.read_decisions(edit self, contents: [u8]) {
