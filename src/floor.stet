@@ -29,7 +29,8 @@ pub type Floor {
   // The line has passed every slot before this one.
   pub readonly line_at: Slot = 0,
   // The latest time on the build that last moved the line, or on one that was reported after it.
-  recent_build: Moment? = none,
+  // `takt_start` needs it for builds from the future, since `cars` doesn't say which came first.
+  latest_since_advance: Moment? = none,
 }
   claim @line_at <= @cars.size
 
@@ -41,8 +42,8 @@ pub type Floor {
   // And the line has passed no slot unless a later car is built.
   claim @line_at == 0 or @cars[@line_at - 1].place is :built
 
-  claim (@recent_build is none) == (@line_at == 0)
-  claim if @recent_build is some(time) {
+  claim (@latest_since_advance is none) == (@line_at == 0)
+  claim if @latest_since_advance is some(time) {
     any car in @cars { car.place is :built and car.scanned == time }
   }
 
@@ -139,12 +140,17 @@ pub fn Floor.is_open(self, slot: Slot) -> Bool {
 }
 
 // The time that the next takt runs from. A missed scan may be added after newer ones, so that's the
-// latest of any build. One that's dated in the future only counts until the line has moved on.
-pub fn Floor.last_build(self, now: Moment) -> Moment? {
+// latest of any build. One that's dated in the future only counts until the line has moved on,
+// which is when `latest_since_advance` drops it.
+pub fn Floor.takt_start(self, now: Moment) -> Moment? {
   claim (result is none) == (@line_at == 0)
   claim if result is some(last) {
     (any car in @cars { car.place is :built and car.scanned == last })
-      and if @recent_build is some(recent) and recent > now { last == recent } else { last <= now }
+      and if @latest_since_advance is some(future) and future > now {
+        last == future
+      } else {
+        last <= now
+      }
   }
 
   claim every car in @cars {
@@ -153,7 +159,7 @@ pub fn Floor.last_build(self, now: Moment) -> Moment? {
     }
   }
 
-  var last = try @recent_build
+  var last = try @latest_since_advance
   for car in @cars {
     if car.place is :built and car.scanned is some(built) and last < built <= now { last = built }
   }
@@ -287,15 +293,17 @@ pub fn Floor.scan(edit self, slot: Slot, checkpoint: Checkpoint, time: Moment) {
   // Only a build moves the line, and never backward.
   claim if succeeds and checkpoint is :line {
     @line_at == max(old @line_at, slot + 1)
-      and @recent_build
-        == if slot < old @line_at { max((old @recent_build) else time, time) } else { time }
+      and @latest_since_advance
+        == if slot < old @line_at { max((old @latest_since_advance) else time, time) } else { time }
   } else {
-    @line_at == old @line_at and @recent_build == old @recent_build
+    @line_at == old @line_at and @latest_since_advance == old @latest_since_advance
   }
 
   // News of a slot that the line has passed never brings the next takt forward.
-  claim if slot < old @line_at and old @recent_build is some(before) {
-    @recent_build is some(after) and after >= before
+  claim every now: Moment {
+    if slot < old @line_at and (old self).takt_start(now) is some(before) {
+      @takt_start(now) is some(after) and after >= before
+    }
   }
 
   @check_scan(slot, checkpoint, time)
@@ -325,8 +333,8 @@ pub fn Floor.scan(edit self, slot: Slot, checkpoint: Checkpoint, time: Moment) {
     :line => {
       @cars[slot].place = :built
 
-      is_belated = slot < @line_at and @recent_build is some(last) and time < last
-      if not is_belated { @recent_build = time }
+      is_belated = slot < @line_at and @latest_since_advance is some(last) and time < last
+      if not is_belated { @latest_since_advance = time }
       @line_at = max(@line_at, slot + 1)
     }
   }
@@ -352,7 +360,7 @@ pub fn Floor.decide(edit self, slot: Slot, decision: Decision) {
 
   // A decision moves no body, and doesn't move the line.
   claim @lanes == old @lanes and @conveyor == old @conveyor and @painted == old @painted
-  claim @line_at == old @line_at and @recent_build == old @recent_build
+  claim @line_at == old @line_at and @latest_since_advance == old @latest_since_advance
 
   match decision {
     :skip => @cars[slot].is_acknowledged = true

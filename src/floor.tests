@@ -3,7 +3,7 @@ import ./helpers { Step, few_cars, few_lanes, floor_after, start }
 test "a body goes from paint through a lane to the line" {
   floor = floor_after([:paint(0), :paint(1), :paint(2), :enter(0, 1), :enter(1, 1), :build(0)])
   expect floor.conveyor == [2] and floor.lanes == [[], [1], []] and floor.painted == [0, 1, 2]
-  expect floor.line_at == 1 and floor.last_build(start) == start and floor.skipped().is_empty()
+  expect floor.line_at == 1 and floor.takt_start(start) == start and floor.skipped().is_empty()
 }
 
 test "a repaired body goes to the end of the painted order" {

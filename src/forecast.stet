@@ -48,13 +48,13 @@ pub fn Forecast.new(
 
   // Unless that body or an earlier one is on its way, a hold ends once there's no time left to
   // travel to its slot, even allowing a takt for every slot up to it.
-  claim if result.advice is :hold(slot) and floor.last_build(now) is some(last) {
+  claim if result.advice is :hold(slot) and floor.takt_start(now) is some(last) {
     (any body in floor.conveyor { body <= slot and floor.is_owed(body) })
       or (now - last).micros() + plant.travel.micros()
         <= plant.takt.micros() * (slot - floor.line_at + 1)
   } by {
     if result.advice is :hold(slot)
-        and floor.last_build(now) is some(last)
+        and floor.takt_start(now) is some(last)
         and stops_line(floor, slot) {
       gaps.a_stop_uses_up_time(floor, plant, now, slot, last)
     }

@@ -43,7 +43,7 @@ pub proof fn a_stop_uses_up_time(
   last: Moment,
 ) {
   require rules.has_gap(floor, slot) and rules.stops_line(floor, slot)
-  require floor.last_build(now) == last
+  require floor.takt_start(now) == last
   claim (now - last).micros() + rules.due_in(floor, plant, now, slot)
     <= plant.takt.micros() * (slot - floor.line_at + 1)
 

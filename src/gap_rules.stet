@@ -89,7 +89,7 @@ pub spec fn arrives_in(floor: Floor, plant: Plant, now: Moment, slot: Slot) -> I
 // The time until the takt that follows this many builds.
 pub spec fn takt_in(floor: Floor, plant: Plant, now: Moment, builds: Int) -> Int {
   takt = plant.takt.micros()
-  next = if floor.last_build(now) is some(last) { takt - since(last, now) } else { 0 }
+  next = if floor.takt_start(now) is some(last) { takt - since(last, now) } else { 0 }
   stands_still = next < 0 and builds > 0
   min(takt * builds + if stands_still { 0 } else { next }, longest_time)
 }

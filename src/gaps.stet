@@ -275,7 +275,7 @@ pub fn next_due(floor: Floor, plant: Plant, now: Moment) -> Duration {
     }
   }
 
-  if floor.last_build(now) is some(time) { plant.takt - age(time, now) } else { 0s }
+  if floor.takt_start(now) is some(time) { plant.takt - age(time, now) } else { 0s }
 }
 
 // The time until the line needs a body, if it has this many cars to build first. Only the `next`
@@ -288,9 +288,7 @@ fn countdown(plant: Plant, next: Duration, builds: Size) -> Duration {
 
 // A gap that the line has stopped for can't wait for the line in turn, so its time runs on.
 fn gap_countdown(plant: Plant, next: Duration, builds: Size, stops_line: Bool) -> Duration {
-  time_left = countdown(plant, next, builds)
-  if builds == 0 or not stops_line { return time_left }
-  time_left + min(next, 0s)
+  if stops_line { next + plant.takt * builds } else { countdown(plant, next, builds) }
 }
 
 // The earliest car that's first in a lane or on the conveyor, or none if no lane has a car to

@@ -53,7 +53,7 @@ fn random_shifts(seed: u64) -> List<Shift> {
 }
 
 fn Shift.first_takt(self) -> Moment {
-  (@floor.last_build(start) else panic("it has started")) + takt
+  (@floor.takt_start(start) else panic("it has started")) + takt
 }
 
 // A car that's overdue is built at once.
