@@ -39,6 +39,23 @@ spec fn Candidate.describes(self, floor: Floor, plant: Plant) -> Bool {
     and @latest == floor.lanes[@lane].filter(body => gap_rules.is_owed(floor, body)).max()
 }
 
+spec fn are_all_candidates(floor: Floor, plant: Plant, found: [Candidate]) -> Bool {
+  (every candidate in found { candidate.describes(floor, plant) })
+    and every lane in 0..floor.lanes.size {
+      if rules.has_room(floor, plant, lane) {
+        any candidate in found { candidate.lane == lane }
+      }
+    }
+}
+
+spec fn are_by_fit(floor: Floor, body: Slot, found: [Candidate]) -> Bool {
+  every j in 0..found.size {
+    every i in 0..j {
+      found[i].lane == found[j].lane or rules.fits_better(floor, body, found[i].lane, found[j].lane)
+    }
+  }
+}
+
 pub fn recommend(
   floor: Floor,
   plant: Plant,
@@ -51,78 +68,37 @@ pub fn recommend(
   proved require if release is :hold(held) { rules.is_held_for(floor, plant, now, held) }
   claim rules.is_right(floor, plant, now, release, kept_lanes, result)
 
-  stay(floor, plant, now, open_gaps, release, kept_lanes)
-    else choose_afresh(floor, plant, now, open_gaps, release)
-}
-
-// A kept lane stays for as long as ENTER may name it, however well the others fit.
-fn stay(
-  floor: Floor,
-  plant: Plant,
-  now: ProofOnly<Moment>,
-  open_gaps: [Gap],
-  release: Advice,
-  kept_lanes: KeptLanes,
-) -> EntryAdvice? {
-  proved require are_all_gaps(floor, plant, now, open_gaps)
-  claim (result is not none) == rules.can_stay(floor, plant, now, release, kept_lanes)
-  claim if result is some(entry) {
-    rules.is_right(floor, plant, now, release, kept_lanes, entry)
-  }
-
-  body = try floor.conveyor.first()
-  lane = try kept_lanes.get(body)
-  if floor.cars[body].is_canceled { return none }
-
-  with_room = candidates(floor, plant)
-  kept = try with_room.first_where(candidate => candidate.lane == lane)
-  prove every candidate in with_room {
-    every gap in open_gaps {
-      candidate.loses(body, gap)
-        == rules.would_lose(floor, plant, now, body, candidate.lane, gap.slot)
-    }
-  } by {
-    margin_tells_loss(floor, plant, now, body, candidate, gap)
-  }
-
-  losses = kept.losses(body, open_gaps)
-  prove rules.are_losses(floor, plant, now, body, lane, losses)
-  prove losses.is_empty() != rules.loses_a_slot(floor, plant, now, body, lane)
-  if losses.is_empty() { return :enter(lane, body, []) }
-
-  :hold(held) = release else return none
-  if losses.has(held) { return none }
-  if first_to_spare(with_room, body, open_gaps) is some(harmless) {
-    prove rules.has_room(floor, plant, harmless.lane)
-    prove not rules.loses_a_slot(floor, plant, now, body, harmless.lane)
-    return none
-  }
-
-  :enter(lane, body, losses)
-}
-
-fn choose_afresh(
-  floor: Floor,
-  plant: Plant,
-  now: ProofOnly<Moment>,
-  open_gaps: [Gap],
-  release: Advice,
-) -> EntryAdvice {
-  proved require are_all_gaps(floor, plant, now, open_gaps)
-  proved require if release is :hold(held) { rules.is_held_for(floor, plant, now, held) }
-  claim rules.is_right_afresh(floor, plant, now, release, result)
-
   body = floor.conveyor.first() else return :nothing_arriving
   if floor.cars[body].is_canceled { return :keep_out(body) }
 
-  by_fit = candidates(floor, plant).sorted_by(candidate => candidate.rank(body))
-  prove every candidate in by_fit { candidate.describes(floor, plant) }
-  prove every lane in 0..floor.lanes.size {
-    if rules.has_room(floor, plant, lane) {
-      any candidate in by_fit { candidate.lane == lane }
-    }
+  by_fit = candidates_by_fit(floor, plant, body)
+  best = by_fit.first() else return :lanes_full(body)
+  kept = kept_lanes.get(body)
+
+  proof margins_tell_losses(floor, plant, now, body, by_fit, open_gaps)
+  if lane_to_spare(open_gaps, body, by_fit, kept) is some(harmless) {
+    return :enter(harmless.lane, body, [])
   }
 
+  // Every lane would lose a slot. During a hold, no release is coming to free a better place.
+  :hold(held) = release else return :wait(best.lane, body, best.losses(body, open_gaps))
+  sparing = lane_to_spare(open_gaps.filter(gap => gap.slot == held), body, by_fit, kept)
+  proof sparing_held_is_right(floor, plant, now, open_gaps, kept_lanes, body, by_fit, held, sparing)
+  chosen = sparing else panic("a hold leaves a lane")
+  :enter(chosen.lane, body, chosen.losses(body, open_gaps))
+}
+
+// A lane that loses none of `spared`. The kept lane comes first, however well the others fit.
+fn lane_to_spare(spared: [Gap], body: Slot, by_fit: [Candidate], kept: Lane?) -> Candidate? {
+  by_fit.first_where(candidate => candidate.lane == kept and candidate.spares(body, spared))
+    else by_fit.first_where(candidate => candidate.spares(body, spared))
+}
+
+fn candidates_by_fit(floor: Floor, plant: Plant, body: Slot) -> List<Candidate> {
+  proved require rules.is_next(floor, body)
+  claim are_all_candidates(floor, plant, result) and are_by_fit(floor, body, result)
+
+  by_fit = candidates(floor, plant).sorted_by(candidate => candidate.rank(body))
   prove every j in 0..by_fit.size {
     every i in 0..j {
       by_fit[i].lane == by_fit[j].lane
@@ -132,48 +108,11 @@ fn choose_afresh(
     rank_follows_fit(floor, plant, body, by_fit[i], by_fit[j])
   }
 
-  prove every candidate in by_fit {
-    every gap in open_gaps {
-      candidate.loses(body, gap)
-        == rules.would_lose(floor, plant, now, body, candidate.lane, gap.slot)
-    }
-  } by {
-    margin_tells_loss(floor, plant, now, body, candidate, gap)
-  }
-
-  best = by_fit.first() else return :lanes_full(body)
-  if first_to_spare(by_fit, body, open_gaps) is some(harmless) {
-    return :enter(harmless.lane, body, [])
-  }
-
-  prove every candidate in by_fit { rules.loses_a_slot(floor, plant, now, body, candidate.lane) }
-  :hold(held) = release else return :wait(best.lane, body, best.losses(body, open_gaps))
-
-  held_gaps = open_gaps.filter(gap => gap.slot == held)
-  prove every candidate in by_fit {
-    held_gaps.any(gap => candidate.loses(body, gap))
-      == rules.would_lose(floor, plant, now, body, candidate.lane, held)
-  }
-
-  sparing = first_to_spare(by_fit, body, held_gaps)
-
-  // So the panic below can't happen.
-  prove sparing is not none by { rules.a_hold_leaves_a_lane(floor, plant, now, body, held) }
-  chosen = sparing else panic("a hold leaves a lane")
-  :enter(chosen.lane, body, chosen.losses(body, open_gaps))
-}
-
-fn first_to_spare(lanes: [Candidate], body: Slot, spared: [Gap]) -> Candidate? {
-  lanes.first_where(candidate => not spared.any(gap => candidate.loses(body, gap)))
+  by_fit
 }
 
 fn candidates(floor: Floor, plant: Plant) -> List<Candidate> {
-  claim every candidate in result { candidate.describes(floor, plant) }
-  claim every lane in 0..floor.lanes.size {
-    if rules.has_room(floor, plant, lane) {
-      any candidate in result { candidate.lane == lane }
-    }
-  }
+  claim are_all_candidates(floor, plant, result)
 
   var found = List<Candidate>()
   for lane, bodies in floor.lanes {
@@ -192,6 +131,10 @@ fn Candidate.rank(self, body: Slot) -> (Int, Int, Size, Lane) {
     none => (1, 0, @body_count, @lane)
     some(_) => (2, 0, @body_count, @lane)
   }
+}
+
+fn Candidate.spares(self, body: Slot, spared: [Gap]) -> Bool {
+  not spared.any(gap => @loses(body, gap))
 }
 
 fn Candidate.losses(self, body: Slot, open_gaps: [Gap]) -> List<Slot> {
