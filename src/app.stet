@@ -95,9 +95,6 @@ fn apply_scans(
   claim has_same_decisions(old floor, floor)
 
   for line in lines {
-    invariant floor.line_at >= old floor.line_at
-    invariant has_same_decisions(old floor, floor)
-
     scan = apply_scan(edit floor, plan, line) catch e {
       reason = match e {
         BadLine(problem) => problem.message

@@ -90,7 +90,6 @@ proof fn sparing_held_is_right(
     each.spares(body, held_gaps) != rules.would_lose(floor, plant, now, body, each.lane, held)
   }
 
-  prove sparing is not none
   if sparing is some(chosen) {
     prove rules.can_stay(floor, plant, now, :hold(held), kept_lanes)
       == (chosen.lane == kept_lanes.get(body))

@@ -4,7 +4,6 @@ import ./choice { Choice }
 import ./logs { Ruling }
 import ./plan { Slot }
 
-// The state of the interface.
 pub data Screen {
   tab: Size = 0,
   choice: Choice = Choice.new(),
